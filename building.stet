@@ -1,0 +1,87 @@
+// Takes in a caller's tree, and checks that its spans nest.
+
+part of spantree
+
+// A node that was refused, with its offsets as they were given. The root's path is empty.
+pub data Offender { path: List<Int>, start: Int, end: Int }
+
+pub type NestingError =
+  | backwards(Offender)
+  | outside_parent(child: Offender, parent: Offender)
+  | overlapping_siblings(first: Offender, second: Offender)
+
+pub Offender is Shown {
+  fn text(self) -> Text { "{@path} at {@start}..{@end}" }
+}
+
+pub NestingError is Shown {
+  fn text(self) -> Text {
+    match self {
+      :backwards(node) => "node {node} ends before it starts"
+      :outside_parent(child, parent) => "node {child} reaches outside its parent {parent}"
+      :overlapping_siblings(first, second) => "siblings {first} and {second} overlap"
+    }
+  }
+}
+
+// Collects a tree one node at a time, in any order that puts a parent before its children.
+pub type Builder<T: Owned> { nodes: List<Node>, values: List<T> }
+
+// Starts a tree with its root.
+pub fn Builder.new(take value: T, start: Int, end: Int) -> Builder<T> fails NestingError {
+  if start > end { fail :backwards(Offender { path: [], start, end }) }
+
+  root = Node { span: Span { start, end }, parent: none, given_index: 0 }
+  Builder { nodes: [root], values: [value] }
+}
+
+pub fn Builder.root(self) -> NodeId { NodeId { index: 0 } }
+
+// Adds a child to `parent`, and returns an id that also works in the finished tree. A node that's
+// refused leaves the builder as it was.
+pub fn Builder.add(edit self, parent: NodeId, take value: T, start: Int, end: Int) -> NodeId
+    fails NestingError {
+  given_index = @nodes[parent.index].children.size
+  if start > end or not @nodes[parent.index].span.contains(Span { start, end }) {
+    refused = Offender { path: path_to(@nodes, parent) + [given_index], start, end }
+    if start > end { fail :backwards(refused) }
+    fail :outside_parent(refused, offender(@nodes, parent))
+  }
+
+  @nodes.push(Node { span: Span { start, end }, parent, given_index })
+  @values.push(value)
+  child = NodeId { index: @nodes.size - 1 }
+  @nodes[parent.index].children.push(child)
+  child
+}
+
+// Puts each node's children in source order, and checks that none of them overlap.
+pub fn Builder.finish(take self) -> Tree<T> fails NestingError {
+  var nodes = take @nodes
+  for at in 0..nodes.size {
+    nodes[at].children = in_source_order(nodes, nodes[at].children)
+  }
+
+  Tree { nodes, values: take @values }
+}
+
+fn in_source_order(nodes: [Node], siblings: [NodeId]) -> List<NodeId> fails NestingError {
+  // The end is in the key so that an empty node comes before a sibling that starts at its offset.
+  sorted = siblings.sorted_by(node => (nodes[node.index].span.start, nodes[node.index].span.end))
+  for at in 1..sorted.size {
+    (first, second) = (sorted[at - 1], sorted[at])
+    if nodes[first.index].span.overlaps(nodes[second.index].span) {
+      fail :overlapping_siblings(offender(nodes, first), offender(nodes, second))
+    }
+  }
+
+  sorted
+}
+
+fn offender(nodes: [Node], node: NodeId) -> Offender {
+  Offender {
+    path: path_to(nodes, node),
+    start: nodes[node.index].span.start,
+    end: nodes[node.index].span.end,
+  }
+}
