@@ -24,6 +24,28 @@ pub NestingError is Shown {
   }
 }
 
+// Reads a tree whose nodes hold their children. `span_of` returns a node's start and end, and
+// `value_of` returns what to keep of it. For a tree that's stored another way, use a Builder.
+pub fn Tree.of<T: Owned, Source>(
+  root: Source,
+  span_of: fn(Source) -> (Int, Int),
+  children_of: fn(Source) -> [Source],
+  value_of: fn(Source) -> T,
+) -> Tree<T> fails NestingError {
+  (root_start, root_end) = span_of(root)
+  var builder = Builder<T>.new(value_of(root), root_start, root_end)
+  var pending: List<(NodeId, [Source])> = [(builder.root(), children_of(root))]
+  while pending.pop() is some((parent, children)) {
+    for child in children {
+      (start, end) = span_of(child)
+      node = builder.add(parent, value_of(child), start, end)
+      pending.push((node, children_of(child)))
+    }
+  }
+
+  builder.finish()
+}
+
 // Collects a tree one node at a time, in any order that puts a parent before its children.
 pub type Builder<T: Owned> { nodes: List<Node>, values: List<T> }
 

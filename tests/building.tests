@@ -1,4 +1,5 @@
 import spantree { Builder, Offender, Span, Tree }
+import ./samples { call, node, tree_of }
 
 // Builds a root at 0..10 with these children, whose values count up from 1.
 fn root_with(children: [(Int, Int)]) -> Tree<Int> {
@@ -73,4 +74,25 @@ test "three children are accepted exactly when they nest" {
       }
     }
   }
+}
+
+test "a caller's own nested type is read with its values, spans and paths" {
+  tree = call()
+  arguments = tree.children(tree.root())[1]
+  last = tree.children(arguments)[2]
+  expect tree.children(arguments).map(child => copy tree.value(child)) == ["sum", "missing", "cd"]
+  expect tree.path(last) == [1, 2] and tree.span(last) == Span.between(13, 15)
+}
+
+test "an overlap deep in a nested tree is found" {
+  pair = node("pair", 2, 9, [node("key", 2, 6), node("value", 5, 9)])
+  expect tree_of(node("root", 0, 9, [node("open", 0, 1), pair])) fails :overlapping_siblings(
+    Offender { path: [1, 0], start: 2, end: 6 },
+    Offender { path: [1, 1], start: 5, end: 9 },
+  )
+}
+
+test "a node's id can be a key" {
+  tree = call()
+  expect Set.of(tree.children(tree.root())).size == 2
 }

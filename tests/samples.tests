@@ -1,0 +1,23 @@
+// Trees that several test files use.
+
+import spantree { Tree }
+
+pub data Syntax { name: Text, start: Int, end: Int, children: List<Syntax> }
+
+pub fn node(name: Str, start: Int, end: Int, take children: List<Syntax> = []) -> Syntax {
+  Syntax { name, start, end, children }
+}
+
+pub fn tree_of(root: Syntax) -> Tree<Text> {
+  Tree<Text>.of(root, it => (it.start, it.end), it => it.children, it => it.name)
+}
+
+// A call whose second argument is missing. Its brackets, commas and spaces are gaps.
+//
+//   max(a+b,  ,  cd)
+//   0   4     10 13
+pub fn call() -> Tree<Text> {
+  sum = node("sum", 4, 7, [node("a", 4, 5), node("+", 5, 6), node("b", 6, 7)])
+  arguments = node("arguments", 3, 16, [sum, node("missing", 10, 10), node("cd", 13, 15)])
+  tree_of(node("call", 0, 16, [node("max", 0, 3), arguments]))
+}
