@@ -21,3 +21,6 @@ pub fn Span.contains(self, other: Span) -> Bool { @start <= other.start and othe
 
 // Spans that only touch don't overlap. An empty span overlaps one that it's strictly inside.
 pub fn Span.overlaps(self, other: Span) -> Bool { @start < other.end and other.start < @end }
+
+// Spans touch if they overlap, or meet at an end.
+pub fn Span.touches(self, other: Span) -> Bool { @start <= other.end and other.start <= @end }

@@ -5,7 +5,7 @@
 
 pub module
 
-part building
+part building, cursors
 
 import ./spans
 

@@ -1,0 +1,129 @@
+// Finds the node at a cursor, and settles each ambiguity by the caller's preference.
+
+part of spantree
+
+// The fields have no defaults, since what's right for hovering is wrong for completion.
+pub data Preference { boundary: Side, gap: Gap, empty: EmptyNodes }
+
+// A cursor lies between two characters. This says which of them it points at.
+pub type Side = left | right
+
+// What to choose for text that's in a node but in none of its children, such as whitespace. Where
+// there's no such child, the choice is the parent.
+pub type Gap =
+  | parent
+  | touching  // A child that's no distance away. The boundary preference settles a tie.
+  | previous
+  | next
+  | nearest  // The boundary preference settles a tie.
+
+// Whether nodes with no text, such as those left by error recovery, can be chosen.
+pub type EmptyNodes = skip | include
+
+fn EmptyNodes.admits(self, span: Span) -> Bool { self is :include or not span.is_empty() }
+
+// Returns the deepest node at an offset, or none if the offset is outside the root.
+//
+// If empty nodes are included, one that's at the offset wins. Otherwise the search goes down from
+// the root, to the child that holds the character on the preferred side, or if no child does, to
+// the one that the gap preference names.
+pub fn Tree.node_at(self, offset: Int, preference: Preference) -> NodeId? {
+  if not @span(@root()).contains(Span.at(offset)) { return none }
+  if preference.empty is :include and @empty_leaf_at(offset, preference.boundary) is some(leaf) {
+    return leaf
+  }
+
+  var node = @root()
+  while @child_at(node, offset, preference) is some(child) { node = child }
+  node
+}
+
+fn Tree.child_at(self, parent: NodeId, offset: Int, preference: Preference) -> NodeId? {
+  if @child_holding(parent, offset, preference.boundary) is some(child) { return child }
+  @child_beside(parent, Span.at(offset), preference)
+}
+
+// Returns the child that holds the character on one side of an offset.
+fn Tree.child_holding(self, parent: NodeId, offset: Int, side: Side) -> NodeId? {
+  children = @children(parent)
+  passed = match side {
+    :left => children.partition_point(child => @span(child).end < offset)
+    :right => children.partition_point(child => @span(child).end <= offset)
+  }
+
+  candidate = try children.get(passed)
+  if holds(@span(candidate), offset, side) { candidate } else { none }
+}
+
+fn holds(span: Span, offset: Int, side: Side) -> Bool {
+  match side {
+    :left => span.start < offset <= span.end
+    :right => span.start <= offset < span.end
+  }
+}
+
+// Returns the child that the gap preference names, for a range that lies in one of parent's gaps.
+fn Tree.child_beside(self, parent: NodeId, range: Span, preference: Preference) -> NodeId? {
+  match preference.gap {
+    :parent => none
+    :previous => @child_before(parent, range.start, preference.empty)
+    :next => @child_after(parent, range.end, preference.empty)
+    :nearest => @nearest_child(parent, range, preference)
+    :touching => {
+      nearest = try @nearest_child(parent, range, preference)
+      if @span(nearest).touches(range) { nearest } else { none }
+    }
+  }
+}
+
+fn Tree.child_before(self, parent: NodeId, offset: Int, empty: EmptyNodes) -> NodeId? {
+  children = @children(parent)
+  passed = children.partition_point(child => @span(child).end <= offset)
+  children[..passed].last_where(child => empty.admits(@span(child)))
+}
+
+fn Tree.child_after(self, parent: NodeId, offset: Int, empty: EmptyNodes) -> NodeId? {
+  children = @children(parent)
+  passed = children.partition_point(child => @span(child).start < offset)
+  children[passed..].first_where(child => empty.admits(@span(child)))
+}
+
+fn Tree.nearest_child(self, parent: NodeId, range: Span, preference: Preference) -> NodeId? {
+  after = @child_after(parent, range.end, preference.empty)
+  previous = @child_before(parent, range.start, preference.empty) else return after
+  next = after else return previous
+
+  // Offsets can be any Int, so the distance between two may not fit in one.
+  to_previous = i128(range.start) - i128(@span(previous).end)
+  to_next = i128(@span(next).start) - i128(range.end)
+  goes_back = if to_previous == to_next {
+    preference.boundary is :left
+  } else {
+    to_previous < to_next
+  }
+
+  if goes_back { previous } else { next }
+}
+
+// Returns the leftmost or rightmost empty leaf at an offset. It looks inside the nodes on both
+// sides, since a missing token is often the last child of a node that ends at the cursor.
+fn Tree.empty_leaf_at(self, offset: Int, side: Side) -> NodeId? {
+  var pending: List<NodeId> = [@root()]
+  while pending.pop() is some(node) {
+    if @span(node) == Span.at(offset) and @children(node).is_empty() { return node }
+
+    touching = @children_touching(node, Span.at(offset))
+    match side {
+      :left => for child in reverse touching { pending.push(child) }
+      :right => pending.extend(touching)
+    }
+  }
+
+  none
+}
+
+fn Tree.children_touching(self, parent: NodeId, range: Span) -> [NodeId] {
+  children = @children(parent)
+  rest = children[children.partition_point(child => @span(child).end < range.start)..]
+  rest[..rest.partition_point(child => @span(child).start <= range.end)]
+}

@@ -1,0 +1,105 @@
+// A slow, plain version of the package, which scans a list of rows and calls none of its queries.
+
+import spantree { Builder, EmptyNodes, Gap, NodeId, Preference, Side, Tree }
+
+// Any list of these draws a tree that nests. An `open` followed by a `close` is an empty node.
+pub type Stroke = open | close | character
+
+// Rows are in source order, with parents first, and a row's number is its place in the list.
+pub data Row { number: Int, parent: Int?, start: Int, end: Int }
+
+pub fn rows_of(strokes: [Stroke]) -> List<Row> {
+  size = strokes.count(stroke => stroke is :character)
+  var rows: List<Row> = [Row { number: 0, parent: none, start: 0, end: size }]
+  var current = 0, offset = 0
+  for stroke in strokes {
+    match stroke {
+      :character => offset += 1
+      :open => {
+        rows.push(Row { number: rows.size, parent: current, start: offset, end: size })
+        current = rows.size - 1
+      }
+      :close => if rows[current].parent is some(parent) {
+        rows[current].end = offset
+        current = parent
+      }
+    }
+  }
+
+  rows
+}
+
+// Returns every tree that this many strokes can draw.
+pub fn every_tree(stroke_count: Size) -> List<List<Row>> {
+  drawings = List.filled_by(3.pow(stroke_count), code => {
+    List.filled_by(stroke_count, digit => Stroke.all[code / 3.pow(digit) % 3])
+  })
+
+  Set.of(drawings.map(strokes => rows_of(strokes))).keys()
+}
+
+pub fn every_preference() -> List<Preference> {
+  Side.all.flat_map(boundary => {
+    Gap.all.flat_map(gap => EmptyNodes.all.map(empty => Preference { boundary, gap, empty }))
+  })
+}
+
+// Builds the real tree, with each row's number as its value. Siblings with text are given
+// backwards, ahead of the empty ones, to show that their order decides nothing.
+pub fn tree_of(rows: [Row]) -> Tree<Int> {
+  var builder = Builder<Int>.new(0, rows[0].start, rows[0].end)
+  var ids = Map<Int, NodeId>()
+  ids[0] = builder.root()
+  for row in rows {
+    parent = ids.get(row.number) else panic("a parent comes before its children")
+    given =
+      children(rows, row, :include).sorted_by(it => if it.start < it.end { -it.number } else { 0 })
+    for child in given {
+      ids[child.number] = builder.add(parent, child.number, child.start, child.end)
+    }
+  }
+
+  builder.finish()
+}
+
+fn children(rows: [Row], parent: Row, empty: EmptyNodes) -> List<Row> {
+  rows.filter(row => row.parent == parent.number and (empty is :include or row.start < row.end))
+}
+
+fn deepest_around(rows: [Row], start: Int, end: Int) -> Row? {
+  rows.last_where(row => row.start <= start and end <= row.end)
+}
+
+fn beside(rows: [Row], parent: Row, start: Int, end: Int, preference: Preference) -> Row? {
+  candidates = children(rows, parent, preference.empty).filter(row => match preference.gap {
+    :parent => false
+    :touching => row.end == start or row.start == end
+    :previous => row.end <= start
+    :next => row.start >= end
+    :nearest => true
+  })
+
+  // By distance, then by side, and then by which has fewer siblings in between.
+  candidates.min_by(row => if row.end <= start {
+    (start - row.end, preference.boundary is :right, -row.number)
+  } else {
+    (row.start - end, preference.boundary is :left, row.number)
+  })
+}
+
+pub fn node_at(rows: [Row], offset: Int, preference: Preference) -> Row? {
+  if not rows[0].start <= offset <= rows[0].end { return none }
+
+  empty_leaves = rows.filter(row => {
+    row.start == offset and row.end == offset and children(rows, row, :include).is_empty()
+  })
+
+  if preference.empty is :include and not empty_leaves.is_empty() {
+    return empty_leaves[if preference.boundary is :left { 0 } else { empty_leaves.size - 1 }]
+  }
+
+  character = if preference.boundary is :left { offset - 1 } else { offset }
+  var found = deepest_around(rows, character, character + 1) else rows[0]
+  while beside(rows, found, offset, offset, preference) is some(child) { found = child }
+  found
+}
