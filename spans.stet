@@ -24,3 +24,9 @@ pub fn Span.overlaps(self, other: Span) -> Bool { @start < other.end and other.s
 
 // Spans touch if they overlap, or meet at an end.
 pub fn Span.touches(self, other: Span) -> Bool { @start <= other.end and other.start <= @end }
+
+// Returns what two spans share, which is empty if they only meet at an end.
+pub fn Span.intersection(self, other: Span) -> Span? {
+  if not @touches(other) { return none }
+  Span { start: max(@start, other.start), end: min(@end, other.end) }
+}

@@ -5,7 +5,7 @@
 
 pub module
 
-part building, cursors
+part building, cursors, ranges
 
 import ./spans
 

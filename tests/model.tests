@@ -103,3 +103,24 @@ pub fn node_at(rows: [Row], offset: Int, preference: Preference) -> Row? {
   while beside(rows, found, offset, offset, preference) is some(child) { found = child }
   found
 }
+
+pub fn snap(rows: [Row], rough_start: Int, rough_end: Int, preference: Preference) -> List<Row> {
+  (start, end) = (max(rough_start, rows[0].start), min(rough_end, rows[0].end))
+  if start > end { return [] }
+  if start == end {
+    return [node_at(rows, start, preference) else panic("it's in the root")]
+  }
+
+  around = deepest_around(rows, start, end) else panic("it's in the root")
+  if around.start == start and around.end == end { return [around] }
+
+  reached = children(rows, around, preference.empty).filter(row => {
+    max(row.start, start) < min(row.end, end) or (start <= row.start and row.end <= end)
+  })
+
+  if reached.is_empty() {
+    [beside(rows, around, start, end, preference) else around]
+  } else {
+    reached
+  }
+}

@@ -1,0 +1,91 @@
+import spantree { Gap, Preference, Siblings, Span }
+import ./model { Row, Stroke }
+import ./samples { call }
+
+const plain = Preference { boundary: :right, gap: :parent, empty: :skip }
+
+fn describe(found: Siblings?) -> Text {
+  siblings = found else return "nothing"
+  tree = call()
+  "{siblings.nodes.map(node => copy tree.value(node)).join(" ")} at {siblings.span}"
+}
+
+fn snapped(start: Int, end: Int, preference: Preference = plain) -> Text {
+  describe(call().snap(Span.between(start, end), preference))
+}
+
+fn covered(start: Int, end: Int) -> Text {
+  describe(call().covered_by(Span.between(start, end), plain))
+}
+
+test "a rough range widens to whole siblings, and loses the gaps at its ends" {
+  expect snapped(4, 6) == "a + at 4..6"
+  expect snapped(6, 14) == "sum cd at 4..15"
+  expect snapped(14, 6) == "sum cd at 4..15"
+  expect snapped(11, 16) == "cd at 13..15"
+}
+
+test "part of a leaf, a node's exact span and a cursor each snap to one node" {
+  expect snapped(1, 2) == "max at 0..3"
+  expect snapped(3, 16) == "arguments at 3..16"
+  expect snapped(5, 5) == "+ at 5..6"
+}
+
+test "a range in a gap goes by the gap preference" {
+  expect snapped(11, 12) == "arguments at 3..16"
+  expect snapped(11, 12, Preference { ..plain, gap: :previous }) == "sum at 4..7"
+  expect snapped(11, 12, Preference { ..plain, gap: each(Gap.next, Gap.nearest) }) == "cd at 13..15"
+}
+
+test "an included empty node counts even at the range's edge" {
+  expect snapped(4, 10) == "sum at 4..7"
+  expect snapped(4, 10, Preference { ..plain, empty: :include }) == "sum missing at 4..10"
+}
+
+test "what's outside the root is ignored" {
+  expect snapped(-5, 99) == "call at 0..16"
+  expect snapped(-5, 1) == "max at 0..3"
+  expect snapped(17, 99) == "nothing"
+}
+
+test "a range covers only the siblings that are wholly inside it" {
+  expect covered(4, 16) == "sum cd at 4..15"
+  expect covered(6, 16) == "cd at 13..15"
+  expect covered(6, 14) == "nothing"
+}
+
+fn extent(rows: [Row]) -> Span? {
+  Span.between(try rows.map(row => row.start).min(), try rows.map(row => row.end).max())
+}
+
+fn expect_model_ranges(rows: [Row], preference: Preference) {
+  tree = model.tree_of(rows)
+  for start in -1..=rows[0].end + 1 {
+    for end in start..=rows[0].end + 1 {
+      range = Span { start, end }
+      reached = model.snap(rows, start, end, preference)
+      whole = reached.filter(row => start <= row.start and row.end <= end)
+      checks = [
+        (tree.snap(range, preference), reached),
+        (tree.covered_by(range, preference), whole),
+      ]
+      for (found, expected) in checks {
+        expect (found?.nodes else []).map(node => rows[tree.value(node)]) == expected
+        expect found?.span == extent(expected)
+      }
+    }
+  }
+}
+
+test "every range in every small tree agrees with the model" {
+  for rows in model.every_tree(7) {
+    for preference in model.every_preference() { expect_model_ranges(rows, preference) }
+  }
+}
+
+test "every range in a generated tree agrees with the model" (
+  strokes: List<Stroke>,
+  preference: Preference,
+) {
+  expect_model_ranges(model.rows_of(strokes), preference)
+}
