@@ -19,6 +19,8 @@ pub fn Span.is_empty(self) -> Bool { @start == @end }
 // A span contains itself, and the cursors at both of its ends.
 pub fn Span.contains(self, other: Span) -> Bool { @start <= other.start and other.end <= @end }
 
+pub fn Span.strictly_contains(self, other: Span) -> Bool { @contains(other) and self != other }
+
 // Spans that only touch don't overlap. An empty span overlaps one that it's strictly inside.
 pub fn Span.overlaps(self, other: Span) -> Bool { @start < other.end and other.start < @end }
 

@@ -5,7 +5,7 @@
 
 pub module
 
-part building, cursors, ranges
+part building, cursors, ranges, selections
 
 import ./spans
 

@@ -124,3 +124,18 @@ pub fn snap(rows: [Row], rough_start: Int, rough_end: Int, preference: Preferenc
     reached
   }
 }
+
+pub fn next_larger(rows: [Row], start: Int, end: Int, preference: Preference) -> Row? {
+  larger =
+    rows.filter(row => row.start <= start and end <= row.end and row.end - row.start > end - start)
+  if start < end {
+    return larger.min_by(row => (row.end - row.start, -row.number))
+  }
+
+  found = try node_at(rows, start, preference)
+  larger.last_where(row => leads_to(rows, row, found))
+}
+
+fn leads_to(rows: [Row], ancestor: Row, row: Row) -> Bool {
+  row == ancestor or (row.parent is some(parent) and leads_to(rows, ancestor, rows[parent]))
+}

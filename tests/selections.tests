@@ -1,0 +1,92 @@
+import spantree { EmptyNodes, Gap, Preference, Selection, Side, Span, Tree }
+import ./model { Row, Stroke }
+import ./samples { call, node, tree_of }
+
+const plain = Preference { boundary: :right, gap: :parent, empty: :skip }
+
+fn growth(tree: Tree<Text>, start: Span, preference: Preference = plain) -> Text {
+  var selection = Selection.new(start), names = List<Text>()
+  while selection.grow(tree, preference) is some(grown) { names.push(tree.value(grown)) }
+  names.join(" ")
+}
+
+test "a cursor grows through each level on its preferred side" {
+  expect growth(call(), Span.at(5)) == "+ sum arguments call"
+  expect growth(call(), Span.at(5), Preference { ..plain, boundary: :left })
+    == "a sum arguments call"
+}
+
+test "a cursor in a gap stays inside what it grows to" {
+  preference = Preference {
+    boundary: each(Side.all),
+    gap: each(Gap.all),
+    empty: each(EmptyNodes.all),
+  }
+
+  expect growth(call(), Span.at(each(9, 10)), preference) == "arguments call"
+}
+
+test "nodes that share a span are one step" {
+  statement = node("statement", 0, 3, [node("expression", 0, 3, [node("name", 0, 3)])])
+  tree = tree_of(node("file", 0, 4, [node("block", 0, 4, [statement])]))
+  expect growth(tree, Span.between(1, 2)) == "name block"
+}
+
+test "the root's span, and a range that reaches outside it, can't grow" {
+  expect growth(call(), each(Span.between(0, 16), Span.between(10, 17), Span.at(-1))) == ""
+}
+
+// Grows as far as the model does, and then shrinks all the way back.
+fn expect_round_trip(rows: [Row], tree: Tree<Int>, start: Span, preference: Preference) {
+  var selection = Selection.new(start), trail = List<Span>()
+  while model.next_larger(rows, selection.span.start, selection.span.end, preference) is some(row) {
+    trail.push(selection.span)
+    expect selection.grow(tree, preference).map(grown => rows[tree.value(grown)]) == row
+    expect selection.span == Span.between(row.start, row.end)
+  }
+
+  whole = tree.span(tree.root())
+  expect selection.grow(tree, preference) is none
+  expect selection.span == if whole.contains(start) { whole } else { start }
+  for span in reverse trail { expect selection.shrink() and selection.span == span }
+  expect not selection.shrink() and selection.span == start
+}
+
+fn expect_round_trips(rows: [Row], preference: Preference) {
+  tree = model.tree_of(rows)
+  for start in -1..=rows[0].end + 1 {
+    for end in start..=rows[0].end + 1 {
+      expect_round_trip(rows, tree, Span { start, end }, preference)
+    }
+  }
+}
+
+test "every selection in every small tree grows to the root and back" {
+  for rows in model.every_tree(7) {
+    for preference in model.every_preference() { expect_round_trips(rows, preference) }
+  }
+}
+
+test "every selection in a generated tree grows to the root and back" (
+  strokes: List<Stroke>,
+  preference: Preference,
+) {
+  expect_round_trips(model.rows_of(strokes), preference)
+}
+
+type Command = grow(Preference) | shrink
+
+test "shrinking retraces growth however the two are mixed" (offset: u8, commands: List<Command>) {
+  tree = call()
+  var selection = Selection.new(Span.at(offset % 17)), trail = List<Selection>()
+  for command in commands {
+    before = selection
+    match command {
+      :grow(preference) => if selection.grow(tree, preference) is not none { trail.push(before) }
+      :shrink => {
+        expect selection.shrink() == not trail.is_empty()
+        expect selection == (trail.pop() else before)
+      }
+    }
+  }
+}
