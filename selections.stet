@@ -3,13 +3,14 @@
 part of spantree
 
 // Returns the node that a range grows to: the smallest one that contains it and is larger. For a
-// cursor, that's the node at it or an ancestor of that. Returns none if the range is the root's
-// whole span or reaches outside it.
+// cursor, that's the node at it or an ancestor of that, with empty nodes always skipped. Returns
+// none if the range is the root's whole span or reaches outside it.
 pub fn Tree.next_larger(self, range: Span, preference: Preference) -> NodeId? {
   if not @span(@root()).contains(range) { return none }
 
   var node = if range.is_empty() {
-    try @node_at(range.start, preference)
+    // Starting from a missing token would jump to its statement, past the word at the cursor.
+    try @node_at(range.start, Preference { ..preference, empty: :skip })
   } else {
     @deepest_around(range)
   }

@@ -132,7 +132,7 @@ pub fn next_larger(rows: [Row], start: Int, end: Int, preference: Preference) ->
     return larger.min_by(row => (row.end - row.start, -row.number))
   }
 
-  found = try node_at(rows, start, preference)
+  found = try node_at(rows, start, Preference { ..preference, empty: :skip })
   larger.last_where(row => leads_to(rows, row, found))
 }
 

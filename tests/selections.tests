@@ -26,6 +26,14 @@ test "a cursor in a gap stays inside what it grows to" {
   expect growth(call(), Span.at(each(9, 10)), preference) == "arguments call"
 }
 
+test "a missing token doesn't draw growth away from the word at the cursor" {
+  first = node("first", 0, 3, [node("x", 2, 3), node("semicolon", 3, 3)])
+  tree = tree_of(node("file", 0, 6, [first, node("second", 3, 6)]))
+  preference = Preference { ..plain, empty: :include }
+  expect growth(tree, Span.at(3), preference) == "second file"
+  expect growth(tree, Span.at(3), Preference { ..preference, boundary: :left }) == "x first file"
+}
+
 test "nodes that share a span are one step" {
   statement = node("statement", 0, 3, [node("expression", 0, 3, [node("name", 0, 3)])])
   tree = tree_of(node("file", 0, 4, [node("block", 0, 4, [statement])]))
