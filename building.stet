@@ -48,9 +48,13 @@ pub fn Tree.of<T: Owned, Source>(
 
 // Collects a tree one node at a time, in any order that puts a parent before its children.
 pub type Builder<T: Owned> { nodes: List<Node>, values: List<T> }
+  claim is_linked(@nodes)
 
 // Starts a tree with its root.
 pub fn Builder.new(take value: T, start: Int, end: Int) -> Builder<T> fails NestingError {
+  claim fails == (start > end)
+  claim if succeeds { result.nodes is [only] and only.span == Span { start, end } }
+
   if start > end { fail :backwards(Offender { path: [], start, end }) }
 
   root = Node { span: Span { start, end }, parent: none, given_index: 0 }
@@ -63,6 +67,20 @@ pub fn Builder.root(self) -> NodeId { NodeId { index: 0 } }
 // refused leaves the builder as it was.
 pub fn Builder.add(edit self, parent: NodeId, take value: T, start: Int, end: Int) -> NodeId
     fails NestingError {
+  require parent.index < @nodes.size
+
+  spec room = old @nodes[parent.index].span
+
+  claim succeeds == (room.start <= start <= end <= room.end)
+  claim if fails { identical(self, old self) }
+  claim if succeeds {
+    result.index == old @nodes.size
+      and @nodes.size == result.index + 1
+      and @nodes[result.index].span == Span { start, end }
+      and @nodes[result.index].parent == parent
+      and has_same_shape(@nodes[..result.index], old @nodes)
+  }
+
   given_index = @nodes[parent.index].children.size
   if start > end or not @nodes[parent.index].span.contains(Span { start, end }) {
     refused = Offender { path: path_to(@nodes, parent) + [given_index], start, end }
@@ -79,8 +97,16 @@ pub fn Builder.add(edit self, parent: NodeId, take value: T, start: Int, end: In
 
 // Puts each node's children in source order, and checks that none of them overlap.
 pub fn Builder.finish(take self) -> Tree<T> fails NestingError {
+  claim fails == has_overlapping_siblings(old @nodes)
+  claim if succeeds { has_same_shape(result.nodes, old @nodes) }
+
   var nodes = take @nodes
+  spec given = nodes
   for at in 0..nodes.size {
+    invariant is_linked(nodes) and has_same_shape(nodes, given)
+
+    invariant every i in 0..at { are_in_order(nodes, nodes[i].children) }
+
     nodes[at].children = in_source_order(nodes, nodes[at].children)
   }
 
@@ -88,6 +114,18 @@ pub fn Builder.finish(take self) -> Tree<T> fails NestingError {
 }
 
 fn in_source_order(nodes: [Node], siblings: [NodeId]) -> List<NodeId> fails NestingError {
+  proved require has_no_repeats(siblings), every node in siblings { node.index < nodes.size }
+
+  claim if succeeds {
+    is_permutation(result, siblings) and has_no_repeats(result) and are_in_order(nodes, result)
+  }
+
+  claim if fails {
+    any a in siblings {
+      any b in siblings { a != b and nodes[a.index].span.overlaps(nodes[b.index].span) }
+    }
+  }
+
   // The end is in the key so that an empty node comes before a sibling that starts at its offset.
   sorted = siblings.sorted_by(node => (nodes[node.index].span.start, nodes[node.index].span.end))
   for at in 1..sorted.size {

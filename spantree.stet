@@ -5,7 +5,7 @@
 
 pub module
 
-part building, cursors, ranges, selections
+part building, cursors, ranges, selections, rules
 
 import ./spans
 
@@ -18,6 +18,8 @@ NodeId is Equal
 
 // A tree whose spans are known to nest. Each node has a value of the caller's, such as its kind.
 pub type Tree<T: Owned> { nodes: List<Node>, values: List<T> }
+  claim is_linked(@nodes)
+  claim every node in @nodes { are_in_order(@nodes, node.children) }
 
 // The root comes first in a tree's list, and every other node comes after its parent.
 type Node {
