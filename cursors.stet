@@ -28,23 +28,74 @@ fn EmptyNodes.admits(self, span: Span) -> Bool { self is :include or not span.is
 // the root, to the child that holds the character on the preferred side, or if no child does, to
 // the one that the gap preference names.
 pub fn Tree.node_at(self, offset: Int, preference: Preference) -> NodeId? {
+  spec whole = @span(@root())
+  spec character = pointed_at(offset, preference.boundary)
+
+  claim (result is not none) == (whole.start <= offset <= whole.end)
+
+  // The answer is within every node that has the preferred character, unless an empty node won.
+  claim if result is some(found)
+      and not (preference.empty is :include and @span(found) == Span.at(offset)) {
+    every other: NodeId {
+      if is_around(@nodes, other, character, character + 1) { is_within(@nodes, found, other) }
+    }
+  }
+
+  claim if result is some(found) { @has(found) }
+  claim if result is some(found) and found != @root() and preference.empty is :skip {
+    not @span(found).is_empty()
+      and if preference.gap is :parent { is_around(@nodes, found, character, character + 1) }
+  }
+
   if not @span(@root()).contains(Span.at(offset)) { return none }
   if preference.empty is :include and @empty_leaf_at(offset, preference.boundary) is some(leaf) {
     return leaf
   }
 
   var node = @root()
-  while @child_at(node, offset, preference) is some(child) { node = child }
+  while @child_at(node, offset, preference) is some(child) {
+    invariant @has(node) and is_within(@nodes, node, @root())
+    invariant missed_no_turn(@nodes, node, character, character + 1)
+    invariant node == @root() or preference.empty.admits(@span(node))
+    invariant if node != @root() and preference.gap is :parent {
+      is_around(@nodes, node, character, character + 1)
+    }
+
+    decreases @nodes.size - node.index
+
+    node = child
+  }
+
+  prove every other: NodeId {
+    if is_around(@nodes, other, character, character + 1) { is_within(@nodes, node, other) }
+  } by {
+    ends_deepest(@nodes, node, other, character, character + 1)
+  }
+
   node
 }
 
 fn Tree.child_at(self, parent: NodeId, offset: Int, preference: Preference) -> NodeId? {
+  proved require @has(parent)
+
   if @child_holding(parent, offset, preference.boundary) is some(child) { return child }
   @child_beside(parent, Span.at(offset), preference)
 }
 
 // Returns the child that holds the character on one side of an offset.
 fn Tree.child_holding(self, parent: NodeId, offset: Int, side: Side) -> NodeId? {
+  proved require @has(parent)
+
+  spec character = pointed_at(offset, side)
+
+  claim if result is some(child) {
+    @children(parent).has(child) and is_around(@nodes, child, character, character + 1)
+  }
+
+  claim every child in @children(parent) {
+    if is_around(@nodes, child, character, character + 1) { result == child }
+  }
+
   children = @children(parent)
   passed = match side {
     :left => children.partition_point(child => @span(child).end < offset)

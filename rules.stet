@@ -54,3 +54,53 @@ spec fn has_same_shape(a: [Node], b: [Node]) -> Bool {
   a.size == b.size
     and every at, node in a { node.span == b[at].span and node.parent == b[at].parent }
 }
+
+spec fn Tree.has(self, node: NodeId) -> Bool { node.index < @nodes.size }
+
+// Whether `node` is `ancestor` or one of its descendants.
+spec fn is_within(nodes: [Node], node: NodeId, ancestor: NodeId) -> Bool {
+  decreases node.index
+
+  node == ancestor
+    or (node.index < nodes.size
+      and nodes[node.index].parent is some(parent)
+      and parent.index < node.index
+      and is_within(nodes, parent, ancestor))
+}
+
+// The offset at which the character that a cursor points at starts.
+spec fn pointed_at(offset: Int, side: Side) -> Int {
+  if side is :left { offset - 1 } else { offset }
+}
+
+spec fn is_around(nodes: [Node], node: NodeId, start: Int, end: Int) -> Bool {
+  node.index < nodes.size
+    and nodes[node.index].span.start <= start
+    and end <= nodes[node.index].span.end
+}
+
+// Whether the way from the root to `node` passed by no child that contains start..end.
+spec fn missed_no_turn(nodes: [Node], node: NodeId, start: Int, end: Int) -> Bool {
+  every other: NodeId {
+    if is_around(nodes, other, start, end)
+        and nodes[other.index].parent is some(parent)
+        and parent != node
+        and is_within(nodes, node, parent) {
+      is_within(nodes, node, other)
+    }
+  }
+}
+
+// A search that missed no turn, and can go no further, is within every node around start..end.
+proof fn ends_deepest(nodes: [Node], node: NodeId, other: NodeId, start: Int, end: Int) {
+  require is_linked(nodes), node.index < nodes.size, is_within(nodes, node, NodeId { index: 0 })
+  require missed_no_turn(nodes, node, start, end)
+  require every child in nodes[node.index].children { not is_around(nodes, child, start, end) }
+  decreases other.index
+
+  claim if is_around(nodes, other, start, end) { is_within(nodes, node, other) }
+
+  if other.index < nodes.size and nodes[other.index].parent is some(parent) {
+    ends_deepest(nodes, node, parent, start, end)
+  }
+}
