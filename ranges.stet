@@ -31,9 +31,26 @@ pub fn Tree.covered_by(self, range: Span, preference: Preference) -> Siblings? {
 
 // The range has to be inside the root, and can't be a cursor, which two siblings could contain.
 fn Tree.deepest_around(self, range: Span) -> NodeId {
+  proved require range.start < range.end, @span(@root()).contains(range)
+
+  claim is_around(@nodes, result, range.start, range.end)
+  claim every other: NodeId {
+    if is_around(@nodes, other, range.start, range.end) { is_within(@nodes, result, other) }
+  }
+
   var node = @root()
   while @child_holding(node, range.start, :right) is some(child) and @span(child).contains(range) {
+    invariant is_around(@nodes, node, range.start, range.end) and is_within(@nodes, node, @root())
+    invariant missed_no_turn(@nodes, node, range.start, range.end)
+    decreases @nodes.size - node.index
+
     node = child
+  }
+
+  prove every other: NodeId {
+    if is_around(@nodes, other, range.start, range.end) { is_within(@nodes, node, other) }
+  } by {
+    ends_deepest(@nodes, node, other, range.start, range.end)
   }
 
   node

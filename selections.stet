@@ -6,6 +6,23 @@ part of spantree
 // cursor, that's the node at it or an ancestor of that, with empty nodes always skipped. Returns
 // none if the range is the root's whole span or reaches outside it.
 pub fn Tree.next_larger(self, range: Span, preference: Preference) -> NodeId? {
+  // The text that's selected, or for a cursor, the character that it points at.
+  spec start = if range.is_empty() {
+    pointed_at(range.start, preference.boundary)
+  } else {
+    range.start
+  }
+
+  spec end = if range.is_empty() { start + 1 } else { range.end }
+
+  claim (result is not none) == is_larger(@span(@root()), range)
+  claim if result is some(found) {
+    @has(found) and is_larger(@span(found), range) and @span(@root()).contains(@span(found))
+  }
+
+  // No level is skipped.
+  claim if result is some(found) { skips_no_level(@nodes, found, range, start, end) }
+
   if not @span(@root()).contains(range) { return none }
 
   var node = if range.is_empty() {
@@ -15,7 +32,14 @@ pub fn Tree.next_larger(self, range: Span, preference: Preference) -> NodeId? {
     @deepest_around(range)
   }
 
-  while not @span(node).strictly_contains(range) { node = try @parent(node) }
+  while not @span(node).strictly_contains(range) {
+    invariant @has(node) and skips_no_level(@nodes, node, range, start, end)
+    decreases node.index
+
+    node = try @parent(node)
+  }
+
+  proof root_contains(@nodes, node)
   node
 }
 
@@ -29,6 +53,18 @@ pub fn Selection.new(span: Span) -> Selection { Selection { span, earlier: [] } 
 
 // Grows to the next larger node and returns it. If there's none, nothing changes.
 pub fn Selection.grow<T: Owned>(edit self, tree: Tree<T>, preference: Preference) -> NodeId? {
+  claim (result is not none) == is_larger(tree.span(tree.root()), old @span)
+  claim if result is some(grown) {
+    @span == tree.span(grown)
+      and is_larger(@span, old @span)
+      and @earlier == old @earlier + [old @span]
+  } else {
+    self == old self
+  }
+
+  // It stays inside the root, so it can keep growing until it's the root's span.
+  claim if result is not none { tree.span(tree.root()).contains(@span) }
+
   node = try tree.next_larger(@span, preference)
   @earlier.push(@span)
   @span = tree.span(node)
@@ -37,6 +73,12 @@ pub fn Selection.grow<T: Owned>(edit self, tree: Tree<T>, preference: Preference
 
 // Undoes the latest growth. Returns false if the selection is already where it started.
 pub fn Selection.shrink(edit self) -> Bool {
+  claim result == not (old @earlier).is_empty()
+  claim if result { @earlier + [@span] == old @earlier } else { self == old self }
+
   @span = @earlier.pop() else return false
   true
 }
+
+// For claims: the ranges that shrinking will go back through, oldest first.
+pub spec fn Selection.history(self) -> [Span] { @earlier }
