@@ -42,6 +42,10 @@ pub fn Tree.node_at(self, offset: Int, preference: Preference) -> NodeId? {
   }
 
   claim if result is some(found) { @has(found) }
+  claim if result is some(found) and preference.gap is :parent | :touching {
+    is_around(@nodes, found, offset, offset)
+  }
+
   claim if result is some(found) and found != @root() and preference.empty is :skip {
     not @span(found).is_empty()
       and if preference.gap is :parent { is_around(@nodes, found, character, character + 1) }
@@ -56,6 +60,7 @@ pub fn Tree.node_at(self, offset: Int, preference: Preference) -> NodeId? {
   while @child_at(node, offset, preference) is some(child) {
     invariant @has(node) and is_within(@nodes, node, @root())
     invariant missed_no_turn(@nodes, node, character, character + 1)
+    invariant if preference.gap is :touching { is_around(@nodes, node, offset, offset) }
     invariant node == @root() or preference.empty.admits(@span(node))
     invariant if node != @root() and preference.gap is :parent {
       is_around(@nodes, node, character, character + 1)
@@ -174,6 +179,14 @@ fn Tree.empty_leaf_at(self, offset: Int, side: Side) -> NodeId? {
 }
 
 fn Tree.children_touching(self, parent: NodeId, range: Span) -> [NodeId] {
+  proved require @has(parent)
+
+  claim are_in_order(@nodes, result)
+  claim every child in result { @parent(child) == parent and @span(child).touches(range) }
+  claim every child in @children(parent) {
+    if @span(child).touches(range) { result.has(child) }
+  }
+
   children = @children(parent)
   rest = children[children.partition_point(child => @span(child).end < range.start)..]
   rest[..rest.partition_point(child => @span(child).start <= range.end)]

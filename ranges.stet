@@ -10,6 +10,35 @@ pub data Siblings { nodes: List<NodeId>, span: Span }
 // is exactly its span or it's a leaf. In a gap, the gap preference decides, and a cursor snaps to
 // the node at it. Any part that's outside the root is ignored, and if all is, the result is none.
 pub fn Tree.snap(self, range: Span, preference: Preference) -> Siblings? {
+  spec whole = @span(@root())
+
+  claim (result is not none) == (range.start <= whole.end and whole.start <= range.end)
+  claim if result is some(found) { are_whole_siblings(@nodes, found) }
+
+  // No sibling that shares text with the range is left out.
+  claim if result is some(found) {
+    every other: NodeId {
+      if @has(other)
+          and @parent(other) == @parent(found.nodes[0])
+          and share_text(@span(other), range) {
+        found.nodes.has(other)
+      }
+    }
+  }
+
+  // Nothing is taken from further away, unless the gap preference asks for that.
+  claim if result is some(found) and preference.gap is :parent | :touching {
+    every node in found.nodes {
+      @span(node).start <= range.end and range.start <= @span(node).end
+    }
+  }
+
+  prove every other: NodeId {
+    if @has(other) { whole.contains(@span(other)) }
+  } by {
+    if @has(other) { root_contains(@nodes, other) }
+  }
+
   inside = try range.intersection(@span(@root()))
   if inside.is_empty() { return @siblings([try @node_at(inside.start, preference)]) }
 
@@ -25,8 +54,23 @@ pub fn Tree.snap(self, range: Span, preference: Preference) -> Siblings? {
 // Like snap, but narrows the range: it keeps only the siblings that are wholly inside it, and
 // returns none if there aren't any.
 pub fn Tree.covered_by(self, range: Span, preference: Preference) -> Siblings? {
+  claim if result is some(found) {
+    are_whole_siblings(@nodes, found)
+      and range.start <= found.span.start
+      and found.span.end <= range.end
+  }
+
   snapped = try @snap(range, preference)
-  @siblings(snapped.nodes.filter(node => range.contains(@span(node))))
+  @siblings(@wholly_inside(snapped.nodes, range))
+}
+
+fn Tree.wholly_inside(self, siblings: [NodeId], range: Span) -> List<NodeId> {
+  proved require are_in_order(@nodes, siblings)
+
+  claim are_in_order(@nodes, result)
+  claim every node in result { siblings.has(node) and range.contains(@span(node)) }
+
+  siblings.filter(node => range.contains(@span(node)))
 }
 
 // The range has to be inside the root, and can't be a cursor, which two siblings could contain.
@@ -58,6 +102,14 @@ fn Tree.deepest_around(self, range: Span) -> NodeId {
 
 // A range reaches the children that share text with it, and the empty ones that it contains.
 fn Tree.children_reached(self, parent: NodeId, range: Span, empty: EmptyNodes) -> List<NodeId> {
+  proved require @has(parent)
+
+  claim are_in_order(@nodes, result)
+  claim every child in result { @parent(child) == parent and @span(child).touches(range) }
+  claim every child in @children(parent) {
+    if share_text(@span(child), range) { result.has(child) }
+  }
+
   @children_touching(parent, range).filter(child => {
     if @span(child).is_empty() { empty is :include } else { @span(child).overlaps(range) }
   })

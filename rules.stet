@@ -105,6 +105,18 @@ proof fn ends_deepest(nodes: [Node], node: NodeId, other: NodeId, start: Int, en
   }
 }
 
+spec fn share_text(a: Span, b: Span) -> Bool { max(a.start, b.start) < min(a.end, b.end) }
+
+// The nodes have one parent and are in order, and the span begins and ends exactly where they do.
+spec fn are_whole_siblings(nodes: [Node], run: Siblings) -> Bool {
+  first = run.nodes.first() else return false
+  last = run.nodes[run.nodes.size - 1]
+  are_in_order(nodes, run.nodes)
+    and run.span.start == nodes[first.index].span.start
+    and run.span.end == nodes[last.index].span.end
+    and every node in run.nodes { nodes[node.index].parent == nodes[first.index].parent }
+}
+
 spec fn is_larger(span: Span, than: Span) -> Bool {
   span.start <= than.start
     and than.end <= span.end
