@@ -1,4 +1,4 @@
-import spantree { Builder, Offender, Span, Tree }
+import spantree { Builder, NodeId, Offender, Span, Tree }
 import ./samples { call, node, tree_of }
 
 // Builds a root at 0..10 with these children, whose values count up from 1.
@@ -95,4 +95,33 @@ test "an overlap deep in a nested tree is found" {
 test "a node's id can be a key" {
   tree = call()
   expect Set.of(tree.children(tree.root())).size == 2
+}
+
+type Small = Int where 0 <= it <= 6
+data Added { id: NodeId, node: Offender, child_count: Int = 0 }
+
+test "paths name the very nodes that were given" (additions: List<(Small, Small, Small)>) {
+  var builder = Builder<Int>.new(0, 0, 6)
+  var added: List<Added> = [
+    Added { id: builder.root(), node: Offender { path: [], start: 0, end: 6 } },
+  ]
+  for (pick, start, end) in additions {
+    edit parent = added[pick % added.size]
+    if not parent.node.start <= start <= end <= parent.node.end { continue }
+
+    given = Offender { path: parent.node.path + [parent.child_count], start, end }
+    id = builder.add(parent.id, 0, start, end)
+    parent.child_count += 1
+    added.push(Added { id, node: given })
+  }
+
+  tree = builder.finish() catch e {
+    :overlapping_siblings(a, b) = e else panic("only an overlap is left to find")
+    expect added.any(it => it.node == a) and added.any(it => it.node == b)
+    expect a.path != b.path and a.path[..a.path.size - 1] == b.path[..b.path.size - 1]
+    expect a.start <= b.start and not are_apart((a.start, a.end), (b.start, b.end))
+    return
+  }
+
+  expect added.all(it => tree.path(it.id) == it.node.path)
 }
