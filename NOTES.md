@@ -16,3 +16,13 @@
 5. Growing a selection always gives a strictly larger range until the root is reached, and skips no
    level on the way.
 6. Shrinking retraces the same steps, back to the very range that I started from.
+
+## Other rules
+- An empty node strictly inside a sibling overlaps it. One at a sibling's edge doesn't, and nor do
+  two at one offset, which keep the order that they were given in.
+- Only one fault of a tree is reported. Of two overlapping siblings, the earlier in the text is first.
+- A range that's exactly a node's span, or part of a leaf, snaps to that node. One that's all in a
+  gap snaps to the child that the gap preference names, or else to the parent.
+- Snapping ignores the part of a range that's outside the root, but such a range doesn't grow.
+- Nodes that share a span are one step of growth, which returns the deepest of them.
+- Growth always skips empty nodes, so a missing token can't draw it past the word at the cursor.
