@@ -49,15 +49,18 @@ pub fn Tree.of<T: Owned, Source>(
 // Collects a tree one node at a time, in any order that puts a parent before its children.
 pub type Builder<T: Owned> { nodes: List<Node>, values: List<T> }
   claim is_linked(@nodes)
+  claim has_true_paths(@nodes)
+  claim @values.size == @nodes.size
 
 // Starts a tree with its root.
 pub fn Builder.new(take value: T, start: Int, end: Int) -> Builder<T> fails NestingError {
   claim fails == (start > end)
   claim if succeeds { result.nodes is [only] and only.span == Span { start, end } }
+  claim if succeeds { identical(result.values[0], value) }
 
   if start > end { fail :backwards(Offender { path: [], start, end }) }
 
-  root = Node { span: Span { start, end }, parent: none, given_index: 0 }
+  root = Node { span: Span { start, end }, parent: none, given_index: 0, path: proof_only([]) }
   Builder { nodes: [root], values: [value] }
 }
 
@@ -70,6 +73,7 @@ pub fn Builder.add(edit self, parent: NodeId, take value: T, start: Int, end: In
   require parent.index < @nodes.size
 
   spec room = old @nodes[parent.index].span
+  spec path = old @nodes[parent.index].path + [old @nodes[parent.index].children.size]
 
   claim succeeds == (room.start <= start <= end <= room.end)
   claim if fails { identical(self, old self) }
@@ -81,6 +85,14 @@ pub fn Builder.add(edit self, parent: NodeId, take value: T, start: Int, end: In
       and has_same_shape(@nodes[..result.index], old @nodes)
   }
 
+  // It comes after the children that its parent already has.
+  claim if succeeds {
+    @nodes[result.index].path == path
+      and @nodes[parent.index].children == old @nodes[parent.index].children + [result]
+  }
+
+  claim if succeeds { identical(@values, old @values + [value]) }
+
   given_index = @nodes[parent.index].children.size
   if start > end or not @nodes[parent.index].span.contains(Span { start, end }) {
     refused = Offender { path: path_to(@nodes, parent) + [given_index], start, end }
@@ -88,7 +100,7 @@ pub fn Builder.add(edit self, parent: NodeId, take value: T, start: Int, end: In
     fail :outside_parent(refused, offender(@nodes, parent))
   }
 
-  @nodes.push(Node { span: Span { start, end }, parent, given_index })
+  @nodes.push(Node { span: Span { start, end }, parent, given_index, path: proof_only(path) })
   @values.push(value)
   child = NodeId { index: @nodes.size - 1 }
   @nodes[parent.index].children.push(child)
@@ -99,11 +111,12 @@ pub fn Builder.add(edit self, parent: NodeId, take value: T, start: Int, end: In
 pub fn Builder.finish(take self) -> Tree<T> fails NestingError {
   claim fails == has_overlapping_siblings(old @nodes)
   claim if succeeds { has_same_shape(result.nodes, old @nodes) }
+  claim if succeeds { identical(result.values, old @values) }
 
   var nodes = take @nodes
   spec given = nodes
   for at in 0..nodes.size {
-    invariant is_linked(nodes) and has_same_shape(nodes, given)
+    invariant is_linked(nodes) and has_true_paths(nodes) and has_same_shape(nodes, given)
 
     invariant every i in 0..at { are_in_order(nodes, nodes[i].children) }
 
@@ -114,6 +127,7 @@ pub fn Builder.finish(take self) -> Tree<T> fails NestingError {
 }
 
 fn in_source_order(nodes: [Node], siblings: [NodeId]) -> List<NodeId> fails NestingError {
+  proved require is_linked(nodes), has_true_paths(nodes)
   proved require has_no_repeats(siblings), every node in siblings { node.index < nodes.size }
 
   claim if succeeds {
@@ -139,6 +153,8 @@ fn in_source_order(nodes: [Node], siblings: [NodeId]) -> List<NodeId> fails Nest
 }
 
 fn offender(nodes: [Node], node: NodeId) -> Offender {
+  proved require is_linked(nodes), has_true_paths(nodes)
+
   Offender {
     path: path_to(nodes, node),
     start: nodes[node.index].span.start,

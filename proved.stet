@@ -1,6 +1,23 @@
-// A law about several calls. This file is only here for its proof, and users can't import it.
+// Laws about several calls. This file is only here for its proofs, and users can't import it.
 
-import ./spantree { Preference, Selection, Span, Tree }
+import ./spantree { Builder, Preference, Selection, Span, Tree }
+
+// A node that's added to the root is read back from the finished tree just as it was given.
+pub fn keeps_what_was_added(take builder: Builder<Int>, value: Int, span: Span) -> Bool {
+  claim if succeeds { result }
+
+  var growing = builder
+  parent = growing.root()
+  node = growing.add(parent, value, span.start, span.end)
+  tree = growing.finish()
+  tree.span(node) == span
+    and tree.value(node) == value
+    and parent == tree.root()
+    and tree.parent(node) == parent
+    and tree.parent(parent) is none
+    and tree.children(parent).has(node)
+    and tree.path(node).size == 1
+}
 
 pub type Command = grow(Preference) | shrink
 

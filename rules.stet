@@ -51,8 +51,42 @@ spec fn has_overlapping_siblings(nodes: [Node]) -> Bool {
 }
 
 spec fn has_same_shape(a: [Node], b: [Node]) -> Bool {
-  a.size == b.size
-    and every at, node in a { node.span == b[at].span and node.parent == b[at].parent }
+  a.size == b.size and every at, node in a {
+    node.span == b[at].span
+      and node.parent == b[at].parent
+      and node.given_index == b[at].given_index
+      and node.path == b[at].path
+  }
+}
+
+// A node's path is its parent's, and then its own place among that parent's children. Those places
+// count up from 0 in the order that the children were added.
+spec fn has_true_paths(nodes: [Node]) -> Bool {
+  (every node in nodes {
+    match node.parent {
+      none => node.path.size == 0
+      some(parent) => parent.index < nodes.size
+        and node.given_index < nodes[parent.index].children.size
+        and node.path == nodes[parent.index].path + [node.given_index]
+    }
+  })
+    and every j in 0..nodes.size {
+      every i in 0..j {
+        if nodes[i].parent == nodes[j].parent { nodes[i].given_index < nodes[j].given_index }
+      }
+    }
+}
+
+// Two nodes never have the same path, so a path can't send its reader to the wrong one.
+proof fn paths_differ(nodes: [Node], a: NodeId, b: NodeId) {
+  require is_linked(nodes), has_true_paths(nodes), a.index < nodes.size, b.index < nodes.size
+  decreases a.index
+
+  claim if a != b { nodes[a.index].path != nodes[b.index].path }
+
+  if nodes[a.index].parent is some(above_a) and nodes[b.index].parent is some(above_b) {
+    paths_differ(nodes, above_a, above_b)
+  }
 }
 
 spec fn Tree.has(self, node: NodeId) -> Bool { node.index < @nodes.size }

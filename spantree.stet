@@ -20,6 +20,8 @@ NodeId is Equal
 pub type Tree<T: Owned> { nodes: List<Node>, values: List<T> }
   claim is_linked(@nodes)
   claim every node in @nodes { are_in_order(@nodes, node.children) }
+  claim has_true_paths(@nodes)
+  claim @values.size == @nodes.size
 
 // The root comes first in a tree's list, and every other node comes after its parent.
 type Node {
@@ -28,6 +30,9 @@ type Node {
 
   // Its place among its siblings in the order that the caller gave them, which paths are made of.
   given_index: Size,
+
+  // For claims: the child indexes that lead to it in the caller's own tree.
+  path: ProofOnly<List<Int>>,
 
   // In a Tree these are in source order. In a Builder they're still in the order given.
   children: List<NodeId> = [],
@@ -45,11 +50,31 @@ pub fn Tree.parent(self, node: NodeId) -> NodeId? { @nodes[node.index].parent }
 pub fn Tree.children(self, node: NodeId) -> [NodeId] { @nodes[node.index].children }
 
 // Returns the child indexes that lead from the root to a node in the caller's own tree.
-pub fn Tree.path(self, node: NodeId) -> List<Int> { path_to(@nodes, node) }
+pub fn Tree.path(self, node: NodeId) -> List<Int> {
+  claim if @has(node) { result == @nodes[node.index].path }
+
+  // No other node has that path.
+  claim every other: NodeId {
+    if @has(node) and @has(other) and other != node { result != @nodes[other.index].path }
+  } by {
+    if @has(node) and @has(other) { paths_differ(@nodes, node, other) }
+  }
+
+  path_to(@nodes, node)
+}
 
 fn path_to(nodes: [Node], node: NodeId) -> List<Int> {
+  proved require is_linked(nodes), has_true_paths(nodes)
+
+  claim if node.index < nodes.size { result == nodes[node.index].path }
+
   var path = List<Int>(), current = node
   while nodes[current.index].parent is some(parent) {
+    invariant if node.index < nodes.size {
+      current.index < nodes.size
+        and nodes[current.index].path + path.reversed() == nodes[node.index].path
+    }
+
     path.push(nodes[current.index].given_index)
     current = parent
   }
