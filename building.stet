@@ -55,6 +55,7 @@ pub type Builder<T: Owned> { nodes: List<Node>, values: List<T> }
 // Starts a tree with its root.
 pub fn Builder.new(take value: T, start: Int, end: Int) -> Builder<T> fails NestingError {
   claim fails == (start > end)
+  claim if fails error { error == :backwards(Offender { path: [], start, end }) }
   claim if succeeds { result.nodes is [only] and only.span == Span { start, end } }
   claim if succeeds { identical(result.values[0], value) }
 
@@ -77,6 +78,20 @@ pub fn Builder.add(edit self, parent: NodeId, take value: T, start: Int, end: In
 
   claim succeeds == (room.start <= start <= end <= room.end)
   claim if fails { identical(self, old self) }
+
+  // The error has the path that the node would have had.
+  claim if fails error {
+    match error {
+      :backwards(node) =>
+        start > end and node.path == path and (node.start, node.end) == (start, end)
+      :outside_parent(node, above) => start <= end
+        and node.path == path
+        and (node.start, node.end) == (start, end)
+        and names(above, old @nodes[parent.index])
+      :overlapping_siblings(_, _) => false
+    }
+  }
+
   claim if succeeds {
     result.index == old @nodes.size
       and @nodes.size == result.index + 1
@@ -110,6 +125,13 @@ pub fn Builder.add(edit self, parent: NodeId, take value: T, start: Int, end: In
 // Puts each node's children in source order, and checks that none of them overlap.
 pub fn Builder.finish(take self) -> Tree<T> fails NestingError {
   claim fails == has_overlapping_siblings(old @nodes)
+  claim if fails error { reports_overlap(old @nodes, error) }
+
+  // The two paths differ in their last step, and in no other.
+  claim if fails :overlapping_siblings(first, second) {
+    are_paths_of_siblings(first.path, second.path)
+  }
+
   claim if succeeds { has_same_shape(result.nodes, old @nodes) }
   claim if succeeds { identical(result.values, old @values) }
 
@@ -129,16 +151,15 @@ pub fn Builder.finish(take self) -> Tree<T> fails NestingError {
 fn in_source_order(nodes: [Node], siblings: [NodeId]) -> List<NodeId> fails NestingError {
   proved require is_linked(nodes), has_true_paths(nodes)
   proved require has_no_repeats(siblings), every node in siblings { node.index < nodes.size }
+  proved require every a in siblings {
+    every b in siblings { nodes[a.index].parent == nodes[b.index].parent }
+  }
 
   claim if succeeds {
     is_permutation(result, siblings) and has_no_repeats(result) and are_in_order(nodes, result)
   }
 
-  claim if fails {
-    any a in siblings {
-      any b in siblings { a != b and nodes[a.index].span.overlaps(nodes[b.index].span) }
-    }
-  }
+  claim if fails error { reports_overlap(nodes, error) }
 
   // The end is in the key so that an empty node comes before a sibling that starts at its offset.
   sorted = siblings.sorted_by(node => (nodes[node.index].span.start, nodes[node.index].span.end))
@@ -153,7 +174,9 @@ fn in_source_order(nodes: [Node], siblings: [NodeId]) -> List<NodeId> fails Nest
 }
 
 fn offender(nodes: [Node], node: NodeId) -> Offender {
-  proved require is_linked(nodes), has_true_paths(nodes)
+  proved require is_linked(nodes), has_true_paths(nodes), node.index < nodes.size
+
+  claim names(result, nodes[node.index])
 
   Offender {
     path: path_to(nodes, node),

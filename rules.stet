@@ -77,6 +77,25 @@ spec fn has_true_paths(nodes: [Node]) -> Bool {
     }
 }
 
+spec fn names(offender: Offender, node: Node) -> Bool {
+  offender.path == node.path and offender.start == node.span.start and offender.end == node.span.end
+}
+
+// The error has the paths and offsets of two siblings that overlap, the earlier one first.
+spec fn reports_overlap(nodes: [Node], error: NestingError) -> Bool {
+  :overlapping_siblings(first, second) = error else return false
+  first.start <= second.start < first.end and first.start < second.end and any i, a in nodes {
+    any j, b in nodes {
+      i != j and a.parent == b.parent and names(first, a) and names(second, b)
+    }
+  }
+}
+
+spec fn are_paths_of_siblings(a: [Int], b: [Int]) -> Bool {
+  last = a.size - 1
+  last >= 0 and b.size == a.size and a[..last] == b[..last] and a[last] != b[last]
+}
+
 // Two nodes never have the same path, so a path can't send its reader to the wrong one.
 proof fn paths_differ(nodes: [Node], a: NodeId, b: NodeId) {
   require is_linked(nodes), has_true_paths(nodes), a.index < nodes.size, b.index < nodes.size

@@ -58,6 +58,7 @@ test "a refused node leaves the builder usable" {
   good = builder.add(builder.root(), "good", 0, 3)
   tree = builder.finish()
   expect tree.children(tree.root()) == [good] and tree.value(good) == "good"
+  expect tree.path(good) == [0]
 }
 
 fn are_apart(a: (Int, Int), b: (Int, Int)) -> Bool { a.1 <= b.0 or b.1 <= a.0 }
@@ -89,6 +90,22 @@ test "an overlap deep in a nested tree is found" {
   expect tree_of(node("root", 0, 9, [node("open", 0, 1), pair])) fails :overlapping_siblings(
     Offender { path: [1, 0], start: 2, end: 6 },
     Offender { path: [1, 1], start: 5, end: 9 },
+  )
+}
+
+test "a bad node deep in a nested tree is named by its whole path" {
+  (open, key) = (node("open", 0, 1), node("key", 2, 5))
+  backwards = node("pair", 2, 8, [key, node("value", 7, 6)])
+  expect tree_of(node("root", 0, 9, [open, backwards])) fails :backwards(Offender {
+    path: [1, 1],
+    start: 7,
+    end: 6,
+  })
+
+  too_long = node("pair", 2, 8, [key, node("value", 6, 9)])
+  expect tree_of(node("root", 0, 9, [too_long, open])) fails :outside_parent(
+    Offender { path: [0, 1], start: 6, end: 9 },
+    Offender { path: [0], start: 2, end: 8 },
   )
 }
 
