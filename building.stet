@@ -32,11 +32,30 @@ pub fn Tree.of<T: Owned, Source>(
   children_of: fn(Source) -> [Source],
   value_of: fn(Source) -> T,
 ) -> Tree<T> fails NestingError {
+  // The tree has the caller's nodes, all of them and no others.
+  claim if succeeds {
+    are_copied(result.nodes, result.values, root, span_of, children_of, value_of)
+      and every node in result.nodes { has_all_children(node, root, children_of) }
+  }
+
+  // It's only refused for a fault that's really at the paths in the error.
+  claim if fails error { is_true_fault(error, root, span_of, children_of) }
+
   (root_start, root_end) = span_of(root)
   var builder = Builder<T>.new(value_of(root), root_start, root_end)
   var pending: List<(NodeId, [Source])> = [(builder.root(), children_of(root))]
   while pending.pop() is some((parent, children)) {
-    for child in children {
+    invariant are_copied(builder.nodes, builder.values, root, span_of, children_of, value_of)
+    invariant are_waiting(pending, builder.nodes, root, children_of)
+    invariant none_forgotten(pending, builder.nodes, root, children_of, current: none)
+
+    for done, child in children {
+      invariant are_copied(builder.nodes, builder.values, root, span_of, children_of, value_of)
+      invariant are_waiting(pending, builder.nodes, root, children_of)
+      invariant none_forgotten(pending, builder.nodes, root, children_of, current: parent)
+      invariant is_being_read(parent, children, done, builder.nodes, root, children_of)
+      invariant every entry in pending { entry.0 != parent }
+
       (start, end) = span_of(child)
       node = builder.add(parent, value_of(child), start, end)
       pending.push((node, children_of(child)))
@@ -106,6 +125,12 @@ pub fn Builder.add(edit self, parent: NodeId, take value: T, start: Int, end: In
       and @nodes[parent.index].children == old @nodes[parent.index].children + [result]
   }
 
+  claim if succeeds {
+    @nodes[result.index].children.size == 0 and every at, node in old @nodes {
+      at == parent.index or @nodes[at].children == node.children
+    }
+  }
+
   claim if succeeds { identical(@values, old @values + [value]) }
 
   given_index = @nodes[parent.index].children.size
@@ -134,12 +159,15 @@ pub fn Builder.finish(take self) -> Tree<T> fails NestingError {
 
   claim if succeeds { has_same_shape(result.nodes, old @nodes) }
   claim if succeeds { identical(result.values, old @values) }
+  claim if succeeds {
+    every at, node in old @nodes { result.nodes[at].children.size == node.children.size }
+  }
 
   var nodes = take @nodes
   spec given = nodes
   for at in 0..nodes.size {
     invariant is_linked(nodes) and has_true_paths(nodes) and has_same_shape(nodes, given)
-
+    invariant every i, node in given { nodes[i].children.size == node.children.size }
     invariant every i in 0..at { are_in_order(nodes, nodes[i].children) }
 
     nodes[at].children = in_source_order(nodes, nodes[at].children)

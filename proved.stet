@@ -43,3 +43,11 @@ pub fn shrinking_retraces(tree: Tree<Int>, start: Span, commands: [Command]) -> 
 
   true
 }
+
+pub data Syntax { kind: Text, start: Int, end: Int, children: List<Syntax> }
+
+// Reads a tree as README.md does, so that Tree.of's claims are proved for a real type and
+// functions.
+pub fn read_syntax(root: Syntax) -> Tree<Text> {
+  Tree<Text>.of(root, it => (it.start, it.end), it => it.children, it => it.kind)
+}

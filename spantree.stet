@@ -5,7 +5,7 @@
 
 pub module
 
-part building, cursors, ranges, selections, rules
+part building, cursors, ranges, selections, rules, rules/reading
 
 import ./spans
 
