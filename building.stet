@@ -68,6 +68,7 @@ pub fn Tree.of<T: Owned, Source>(
 // Collects a tree one node at a time, in any order that puts a parent before its children.
 pub type Builder<T: Owned> { nodes: List<Node>, values: List<T> }
   claim is_linked(@nodes)
+  claim every node in @nodes { are_in_given_order(@nodes, node.children) }
   claim has_true_paths(@nodes)
   claim @values.size == @nodes.size
 
@@ -168,6 +169,7 @@ pub fn Builder.finish(take self) -> Tree<T> fails NestingError {
   for at in 0..nodes.size {
     invariant is_linked(nodes) and has_true_paths(nodes) and has_same_shape(nodes, given)
     invariant every i, node in given { nodes[i].children.size == node.children.size }
+    invariant every i in at..nodes.size { are_in_given_order(nodes, nodes[i].children) }
     invariant every i in 0..at { are_in_order(nodes, nodes[i].children) }
 
     nodes[at].children = in_source_order(nodes, nodes[at].children)
@@ -178,7 +180,7 @@ pub fn Builder.finish(take self) -> Tree<T> fails NestingError {
 
 fn in_source_order(nodes: [Node], siblings: [NodeId]) -> List<NodeId> fails NestingError {
   proved require is_linked(nodes), has_true_paths(nodes)
-  proved require has_no_repeats(siblings), every node in siblings { node.index < nodes.size }
+  proved require has_no_repeats(siblings), are_in_given_order(nodes, siblings)
   proved require every a in siblings {
     every b in siblings { nodes[a.index].parent == nodes[b.index].parent }
   }

@@ -41,6 +41,11 @@ pub fn Tree.node_at(self, offset: Int, preference: Preference) -> NodeId? {
     }
   }
 
+  // An included empty node at the offset wins. Of several, the boundary preference picks one.
+  claim if preference.empty is :include and has_empty_node_at(@nodes, offset) {
+    result is some(found) and is_preferred_leaf(@nodes, found, offset, preference.boundary)
+  }
+
   claim if result is some(found) { @has(found) }
   claim if result is some(found) and preference.gap is :parent | :touching {
     is_around(@nodes, found, offset, offset)
@@ -49,6 +54,12 @@ pub fn Tree.node_at(self, offset: Int, preference: Preference) -> NodeId? {
   claim if result is some(found) and found != @root() and preference.empty is :skip {
     not @span(found).is_empty()
       and if preference.gap is :parent { is_around(@nodes, found, character, character + 1) }
+  }
+
+  prove every other: NodeId {
+    if @has(other) { whole.contains(@span(other)) }
+  } by {
+    root_contains(@nodes, other)
   }
 
   if not @span(@root()).contains(Span.at(offset)) { return none }
@@ -164,15 +175,41 @@ fn Tree.nearest_child(self, parent: NodeId, range: Span, preference: Preference)
 // Returns the leftmost or rightmost empty leaf at an offset. It looks inside the nodes on both
 // sides, since a missing token is often the last child of a node that ends at the cursor.
 fn Tree.empty_leaf_at(self, offset: Int, side: Side) -> NodeId? {
+  claim (result is not none) == has_empty_node_at(@nodes, offset)
+  claim if result is some(leaf) { is_preferred_leaf(@nodes, leaf, offset, side) }
+
+  prove every node: NodeId {
+    if @has(node) { is_within(@nodes, node, @root()) }
+  } by {
+    root_contains(@nodes, node)
+  }
+
   var pending: List<NodeId> = [@root()]
   while pending.pop() is some(node) {
-    if @span(node) == Span.at(offset) and @children(node).is_empty() { return node }
+    invariant is_stacked(@nodes, pending, side) and holds_every_leaf(@nodes, pending, offset)
+
+    spec rest = pending
+    if @span(node) == Span.at(offset) and @children(node).is_empty() {
+      proof top_leaf_is_preferred(@nodes, rest, node, offset, side)
+      return node
+    }
 
     touching = @children_touching(node, Span.at(offset))
     match side {
-      :left => for child in reverse touching { pending.push(child) }
+      :left => for at, child in reverse touching {
+        invariant pending == rest + touching[at..].reversed()
+
+        pending.push(child)
+      }
       :right => pending.extend(touching)
     }
+
+    spec pushed = if side is :left { touching.reversed() } else { touching }
+    proof children_replace_top(@nodes, rest, node, pushed, offset, side)
+  }
+
+  prove every node: NodeId { not is_empty_at(@nodes, node, offset) } by {
+    empty_node_has_a_leaf(@nodes, node, offset)
   }
 
   none

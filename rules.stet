@@ -33,12 +33,22 @@ spec fn has_no_repeats(ids: [NodeId]) -> Bool {
   }
 }
 
-// Each sibling ends before any later one starts.
+// Empty siblings at one offset go in the order given, since nothing else tells them apart.
+spec fn comes_before(a: Node, b: Node) -> Bool {
+  a.span.end <= b.span.start and (a.span != b.span or a.given_index < b.given_index)
+}
+
 spec fn are_in_order(nodes: [Node], siblings: [NodeId]) -> Bool {
   (every node in siblings { node.index < nodes.size }) and every j in 0..siblings.size {
     every i in 0..j {
-      nodes[siblings[i].index].span.end <= nodes[siblings[j].index].span.start
+      comes_before(nodes[siblings[i].index], nodes[siblings[j].index])
     }
+  }
+}
+
+spec fn are_in_given_order(nodes: [Node], siblings: [NodeId]) -> Bool {
+  every place, node in siblings {
+    node.index < nodes.size and nodes[node.index].given_index == place
   }
 }
 
@@ -189,7 +199,7 @@ proof fn root_contains(nodes: [Node], node: NodeId) {
   require is_linked(nodes), node.index < nodes.size
   decreases node.index
 
-  claim nodes[0].span.contains(nodes[node.index].span)
+  claim nodes[0].span.contains(nodes[node.index].span), is_within(nodes, node, NodeId { index: 0 })
 
   if nodes[node.index].parent is some(parent) { root_contains(nodes, parent) }
 }

@@ -5,7 +5,8 @@
 
 pub module
 
-part building, cursors, ranges, selections, rules, rules/reading
+part building, cursors, ranges, selections, rules
+part rules/reading, rules/empty_nodes
 
 import ./spans
 

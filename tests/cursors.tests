@@ -51,6 +51,14 @@ test "a missing token at the end of a statement is found from either side" {
   expect name_at(tree, 3, :right, :parent, :skip) == "second"
 }
 
+test "of several empty nodes at a cursor, the side picks the outermost, at whatever depth" {
+  first = node("first", 0, 3, [node("type", 3, 3, [node("name", 3, 3), node("star", 3, 3)])])
+  second = node("second", 3, 6, [node("label", 3, 3), node("colon", 3, 3)])
+  tree = tree_of(node("file", 0, 6, [second, node("between", 3, 3), first]))
+  expect name_at(tree, 3, :left, each(Gap.all), :include) == "name"
+  expect name_at(tree, 3, :right, each(Gap.all), :include) == "colon"
+}
+
 test "offsets can be as far apart as Ints go" {
   (low, high) = (Int.min_value(), Int.max_value())
   tree = tree_of(node("all", low, high, [node("low", low, low + 1), node("high", high - 1, high)]))
