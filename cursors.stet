@@ -32,6 +32,7 @@ pub fn Tree.node_at(self, offset: Int, preference: Preference) -> NodeId? {
   spec character = pointed_at(offset, preference.boundary)
 
   claim (result is not none) == (whole.start <= offset <= whole.end)
+  claim if result is some(found) { is_node_at(@nodes, found, offset, preference) }
 
   // The answer is within every node that has the preferred character, unless an empty node won.
   claim if result is some(found)
@@ -39,11 +40,6 @@ pub fn Tree.node_at(self, offset: Int, preference: Preference) -> NodeId? {
     every other: NodeId {
       if is_around(@nodes, other, character, character + 1) { is_within(@nodes, found, other) }
     }
-  }
-
-  // An included empty node at the offset wins. Of several, the boundary preference picks one.
-  claim if preference.empty is :include and has_empty_node_at(@nodes, offset) {
-    result is some(found) and is_preferred_leaf(@nodes, found, offset, preference.boundary)
   }
 
   claim if result is some(found) { @has(found) }
@@ -70,6 +66,7 @@ pub fn Tree.node_at(self, offset: Int, preference: Preference) -> NodeId? {
   var node = @root()
   while @child_at(node, offset, preference) is some(child) {
     invariant @has(node) and is_within(@nodes, node, @root())
+    invariant is_on_cursors_way(@nodes, node, offset, preference)
     invariant missed_no_turn(@nodes, node, character, character + 1)
     invariant if preference.gap is :touching { is_around(@nodes, node, offset, offset) }
     invariant node == @root() or preference.empty.admits(@span(node))
@@ -92,7 +89,9 @@ pub fn Tree.node_at(self, offset: Int, preference: Preference) -> NodeId? {
 }
 
 fn Tree.child_at(self, parent: NodeId, offset: Int, preference: Preference) -> NodeId? {
-  proved require @has(parent)
+  proved require @has(parent), preference.empty is :skip or not has_empty_node_at(@nodes, offset)
+
+  claim is_cursor_choice(@nodes, parent, offset, preference, result)
 
   if @child_holding(parent, offset, preference.boundary) is some(child) { return child }
   @child_beside(parent, Span.at(offset), preference)
@@ -131,6 +130,10 @@ fn holds(span: Span, offset: Int, side: Side) -> Bool {
 
 // Returns the child that the gap preference names, for a range that lies in one of parent's gaps.
 fn Tree.child_beside(self, parent: NodeId, range: Span, preference: Preference) -> NodeId? {
+  proved require is_in_gap(@nodes, parent, range, preference.empty)
+
+  claim is_gap_choice(@nodes, parent, range, preference, result)
+
   match preference.gap {
     :parent => none
     :previous => @child_before(parent, range.start, preference.empty)
@@ -144,18 +147,48 @@ fn Tree.child_beside(self, parent: NodeId, range: Span, preference: Preference) 
 }
 
 fn Tree.child_before(self, parent: NodeId, offset: Int, empty: EmptyNodes) -> NodeId? {
+  proved require @has(parent)
+
+  claim if result is some(found) {
+    @children(parent).has(found) and counts(@span(found), empty) and @span(found).end <= offset
+  }
+
+  claim every other in @children(parent) {
+    if counts(@span(other), empty) and @span(other).end <= offset {
+      result is some(found)
+        and (found == other or comes_before(@nodes[other.index], @nodes[found.index]))
+    }
+  }
+
   children = @children(parent)
   passed = children.partition_point(child => @span(child).end <= offset)
   children[..passed].last_where(child => empty.admits(@span(child)))
 }
 
 fn Tree.child_after(self, parent: NodeId, offset: Int, empty: EmptyNodes) -> NodeId? {
+  proved require @has(parent)
+
+  claim if result is some(found) {
+    @children(parent).has(found) and counts(@span(found), empty) and offset <= @span(found).start
+  }
+
+  claim every other in @children(parent) {
+    if counts(@span(other), empty) and offset <= @span(other).start {
+      result is some(found)
+        and (found == other or comes_before(@nodes[found.index], @nodes[other.index]))
+    }
+  }
+
   children = @children(parent)
   passed = children.partition_point(child => @span(child).start < offset)
   children[passed..].first_where(child => empty.admits(@span(child)))
 }
 
 fn Tree.nearest_child(self, parent: NodeId, range: Span, preference: Preference) -> NodeId? {
+  proved require is_in_gap(@nodes, parent, range, preference.empty)
+
+  claim is_gap_choice(@nodes, parent, range, Preference { ..preference, gap: :nearest }, result)
+
   after = @child_after(parent, range.end, preference.empty)
   previous = @child_before(parent, range.start, preference.empty) else return after
   next = after else return previous

@@ -102,12 +102,12 @@ fn Tree.deepest_around(self, range: Span) -> NodeId {
 
 // A range reaches the children that share text with it, and the empty ones that it contains.
 fn Tree.children_reached(self, parent: NodeId, range: Span, empty: EmptyNodes) -> List<NodeId> {
-  proved require @has(parent)
+  proved require @has(parent), range.start < range.end
 
   claim are_in_order(@nodes, result)
   claim every child in result { @parent(child) == parent and @span(child).touches(range) }
   claim every child in @children(parent) {
-    if share_text(@span(child), range) { result.has(child) }
+    result.has(child) == is_reached(@span(child), range, empty)
   }
 
   @children_touching(parent, range).filter(child => {
