@@ -34,6 +34,13 @@ pub fn Tree.node_at(self, offset: Int, preference: Preference) -> NodeId? {
   claim (result is not none) == (whole.start <= offset <= whole.end)
   claim if result is some(found) { is_node_at(@nodes, found, offset, preference) }
 
+  // No other node meets that rule, so nothing but the preference decides.
+  claim every other: NodeId {
+    if result is not none and is_node_at(@nodes, other, offset, preference) { result == other }
+  } by {
+    if result is some(found) { only_one_node_at(@nodes, found, other, offset, preference) }
+  }
+
   // The answer is within every node that has the preferred character, unless an empty node won.
   claim if result is some(found)
       and not (preference.empty is :include and @span(found) == Span.at(offset)) {
