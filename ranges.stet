@@ -14,6 +14,26 @@ pub fn Tree.snap(self, range: Span, preference: Preference) -> Siblings? {
 
   claim (result is not none) == (range.start <= whole.end and whole.start <= range.end)
   claim if result is some(found) { are_whole_siblings(@nodes, found) }
+  claim if result is some(found) {
+    range.intersection(whole) is some(inside)
+      and is_snapped(@nodes, found.nodes, inside, preference)
+  }
+
+  // It never spills out of a node that the range was in.
+  claim if result is some(found) and range.start < range.end {
+    every other: NodeId {
+      if is_around(@nodes, other, range.start, range.end) { @span(other).contains(found.span) }
+    }
+  }
+
+  // It never drops or cuts a leaf that the range had some of, however deep that is.
+  claim if result is some(found) {
+    every leaf: NodeId {
+      if @has(leaf) and @children(leaf).is_empty() and share_text(@span(leaf), range) {
+        found.span.contains(@span(leaf))
+      }
+    }
+  }
 
   // No sibling that shares text with the range is left out.
   claim if result is some(found) {
@@ -43,6 +63,22 @@ pub fn Tree.snap(self, range: Span, preference: Preference) -> Siblings? {
   if inside.is_empty() { return @siblings([try @node_at(inside.start, preference)]) }
 
   around = @deepest_around(inside)
+  prove every other: NodeId {
+    if is_around(@nodes, other, inside.start, inside.end) { @span(other).contains(@span(around)) }
+  } by {
+    ancestor_contains(@nodes, around, other)
+  }
+
+  prove every leaf: NodeId {
+    if @has(leaf) and @children(leaf).is_empty() and share_text(@span(leaf), inside) {
+      leaf == around or any child in @children(around) { @span(child).contains(@span(leaf)) }
+    }
+  } by {
+    sharing_nodes_nest(@nodes, leaf, around)
+    is_within_a_child(@nodes, leaf, around)
+    is_within_a_child(@nodes, around, leaf)
+  }
+
   if @span(around) == inside { return @siblings([around]) }
 
   reached = @children_reached(around, inside, preference.empty)
@@ -77,10 +113,7 @@ fn Tree.wholly_inside(self, siblings: [NodeId], range: Span) -> List<NodeId> {
 fn Tree.deepest_around(self, range: Span) -> NodeId {
   proved require range.start < range.end, @span(@root()).contains(range)
 
-  claim is_around(@nodes, result, range.start, range.end)
-  claim every other: NodeId {
-    if is_around(@nodes, other, range.start, range.end) { is_within(@nodes, result, other) }
-  }
+  claim is_deepest_around(@nodes, result, range)
 
   var node = @root()
   while @child_holding(node, range.start, :right) is some(child) and @span(child).contains(range) {
@@ -106,8 +139,9 @@ fn Tree.children_reached(self, parent: NodeId, range: Span, empty: EmptyNodes) -
 
   claim are_in_order(@nodes, result)
   claim every child in result { @parent(child) == parent and @span(child).touches(range) }
+  claim every child in result { reaches(@nodes, child, range, empty) }
   claim every child in @children(parent) {
-    result.has(child) == is_reached(@span(child), range, empty)
+    if reaches(@nodes, child, range, empty) { result.has(child) }
   }
 
   @children_touching(parent, range).filter(child => {
@@ -116,6 +150,16 @@ fn Tree.children_reached(self, parent: NodeId, range: Span, empty: EmptyNodes) -
 }
 
 fn Tree.siblings(self, take nodes: List<NodeId>) -> Siblings? {
+  proved require are_in_order(@nodes, nodes)
+
+  claim (result is none) == nodes.is_empty()
+  claim if result is some(found) {
+    found.nodes == nodes
+      and found.span.start == @span(nodes[0]).start
+      and found.span.end == @span(nodes[nodes.size - 1]).end
+      and every node in nodes { found.span.contains(@span(node)) }
+  }
+
   span = Span { start: @span(try nodes.first()).start, end: @span(try nodes.last()).end }
   Siblings { nodes, span }
 }

@@ -170,11 +170,6 @@ proof fn ends_deepest(nodes: [Node], node: NodeId, other: NodeId, start: Int, en
 
 spec fn share_text(a: Span, b: Span) -> Bool { max(a.start, b.start) < min(a.end, b.end) }
 
-spec fn is_reached(span: Span, range: Span, empty: EmptyNodes) -> Bool {
-  share_text(span, range)
-    or (empty is :include and range.start <= span.start <= span.end <= range.end)
-}
-
 // The nodes have one parent and are in order, and the span begins and ends exactly where they do.
 spec fn are_whole_siblings(nodes: [Node], run: Siblings) -> Bool {
   first = run.nodes.first() else return false

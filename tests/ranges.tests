@@ -83,6 +83,17 @@ test "every range in every small tree agrees with the model" {
   }
 }
 
+test "snapping a snapped range doesn't move it" (strokes: List<Stroke>, preference: Preference) {
+  rows = model.rows_of(strokes)
+  tree = model.tree_of(rows)
+  for start in 0..=rows[0].end {
+    for end in start..=rows[0].end {
+      once = try tree.snap(Span { start, end }, preference)
+      expect tree.snap(once.span, preference)?.span == once.span
+    }
+  }
+}
+
 test "every range in a generated tree agrees with the model" (
   strokes: List<Stroke>,
   preference: Preference,

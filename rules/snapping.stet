@@ -1,0 +1,78 @@
+// What a range snaps to. None of this is compiled.
+
+part of spantree
+
+spec fn is_deepest_around(nodes: [Node], node: NodeId, range: Span) -> Bool {
+  is_around(nodes, node, range.start, range.end) and every other: NodeId {
+    if is_around(nodes, other, range.start, range.end) { is_within(nodes, node, other) }
+  }
+}
+
+// What a range with some text in it snaps to, given the deepest node around it.
+spec fn is_snapped_within(
+  nodes: [Node],
+  found: [NodeId],
+  around: NodeId,
+  range: Span,
+  preference: Preference,
+) -> Bool {
+  if around.index >= nodes.size { return false }
+  if nodes[around.index].span == range { return found == [around] }
+
+  children = nodes[around.index].children
+  if any child in children { reaches(nodes, child, range, preference.empty) } {
+    every node: NodeId {
+      found.has(node) == (children.has(node) and reaches(nodes, node, range, preference.empty))
+    }
+  } else {
+    found is [only]
+      and is_gap_choice(nodes, around, range, preference, if only == around { none } else { only })
+  }
+}
+
+// The whole rule for snapping a range that's inside the root.
+spec fn is_snapped(nodes: [Node], found: [NodeId], range: Span, preference: Preference) -> Bool {
+  if range.start == range.end {
+    found is [only] and is_node_at(nodes, only, range.start, preference)
+  } else {
+    any around: NodeId {
+      is_deepest_around(nodes, around, range)
+        and is_snapped_within(nodes, found, around, range, preference)
+    }
+  }
+}
+
+spec fn reaches(nodes: [Node], node: NodeId, range: Span, empty: EmptyNodes) -> Bool {
+  if node.index >= nodes.size { return false }
+  span = nodes[node.index].span
+  share_text(span, range)
+    or (empty is :include and range.start <= span.start and span.end <= range.end)
+}
+
+proof fn ancestor_contains(nodes: [Node], node: NodeId, ancestor: NodeId) {
+  require is_linked(nodes), node.index < nodes.size, is_within(nodes, node, ancestor)
+  decreases node.index
+
+  claim ancestor.index < nodes.size and nodes[ancestor.index].span.contains(nodes[node.index].span)
+
+  if node != ancestor and nodes[node.index].parent is some(parent) {
+    ancestor_contains(nodes, parent, ancestor)
+  }
+}
+
+// Of two nodes that share text, one is within the other.
+proof fn sharing_nodes_nest(nodes: [Node], a: NodeId, b: NodeId) {
+  require is_linked(nodes), every node in nodes { are_in_order(nodes, node.children) }
+  require a.index < nodes.size,
+    b.index < nodes.size,
+    share_text(nodes[a.index].span, nodes[b.index].span)
+  decreases a.index
+
+  claim is_within(nodes, a, b) or is_within(nodes, b, a)
+
+  root_contains(nodes, b)
+  if nodes[a.index].parent is some(parent) {
+    sharing_nodes_nest(nodes, parent, b)
+    is_within_a_child(nodes, b, parent)
+  }
+}
