@@ -19,6 +19,18 @@ pub fn keeps_what_was_added(take builder: Builder<Int>, value: Int, span: Span) 
     and tree.path(node).size == 1
 }
 
+// What a range covers is inside both the range and what it snaps to.
+//
+// A generic function that nothing in the package calls is only proved for a sample type, with a
+// caveat that users see. So each one needs a caller here.
+pub fn covering_narrows(tree: Tree<Int>, range: Span, preference: Preference) -> Bool {
+  claim result
+
+  covered = tree.covered_by(range, preference) else return true
+  snapped = tree.snap(range, preference) else return false
+  range.contains(covered.span) and snapped.span.contains(covered.span)
+}
+
 pub type Command = grow(Preference) | shrink
 
 // However growing and shrinking are mixed, each shrink goes back to the range before the latest

@@ -96,6 +96,27 @@ pub fn Tree.covered_by(self, range: Span, preference: Preference) -> Siblings? {
       and found.span.end <= range.end
   }
 
+  claim if @snap(range, preference) returns some(snapped) {
+    every node: NodeId {
+      (result is some(found) and found.nodes.has(node))
+        == (snapped.nodes.has(node) and is_inside(@nodes, node, range))
+    }
+  }
+
+  claim if not range.touches(@span(@root())) { result is none }
+
+  // A range that's in one node covers the text of each child of that node that's wholly inside it.
+  claim every node: NodeId {
+    if is_enclosed_child(@nodes, node, range) {
+      result is some(found) and found.span.contains(@span(node))
+    }
+  } by {
+    if @has(node) and @parent(node) is some(parent) { root_contains(@nodes, parent) }
+    if is_enclosed_child(@nodes, node, range) and @snap(range, preference) is some(snapped) {
+      enclosed_child_is_snapped(@nodes, snapped.nodes, node, range, preference)
+    }
+  }
+
   snapped = try @snap(range, preference)
   @siblings(@wholly_inside(snapped.nodes, range))
 }
@@ -105,6 +126,9 @@ fn Tree.wholly_inside(self, siblings: [NodeId], range: Span) -> List<NodeId> {
 
   claim are_in_order(@nodes, result)
   claim every node in result { siblings.has(node) and range.contains(@span(node)) }
+  claim every node in siblings {
+    if range.contains(@span(node)) { result.has(node) }
+  }
 
   siblings.filter(node => range.contains(@span(node)))
 }

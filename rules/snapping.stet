@@ -49,6 +49,44 @@ spec fn reaches(nodes: [Node], node: NodeId, range: Span, empty: EmptyNodes) -> 
     or (empty is :include and range.start <= span.start and span.end <= range.end)
 }
 
+spec fn is_inside(nodes: [Node], node: NodeId, range: Span) -> Bool {
+  node.index < nodes.size
+    and range.start <= nodes[node.index].span.start
+    and nodes[node.index].span.end <= range.end
+}
+
+// The node has text, and is inside the range, which is inside its parent.
+spec fn is_enclosed_child(nodes: [Node], node: NodeId, range: Span) -> Bool {
+  node.index < nodes.size
+    and range.start <= nodes[node.index].span.start < nodes[node.index].span.end <= range.end
+    and nodes[node.index].parent is some(parent)
+    and is_around(nodes, parent, range.start, range.end)
+}
+
+// Snapping gives such a node, or else the deepest one whose span is the whole range.
+proof fn enclosed_child_is_snapped(
+  nodes: [Node],
+  found: [NodeId],
+  node: NodeId,
+  range: Span,
+  preference: Preference,
+) {
+  require is_linked(nodes), every other in nodes { are_in_order(nodes, other.children) }
+  require is_enclosed_child(nodes, node, range), is_snapped(nodes, found, range, preference)
+
+  claim any kept in found {
+    is_inside(nodes, kept, range) and nodes[kept.index].span.contains(nodes[node.index].span)
+  }
+
+  prove every around: NodeId {
+    if is_deepest_around(nodes, around, range) {
+      nodes[node.index].parent == around or nodes[around.index].span == range
+    }
+  } by {
+    if nodes[node.index].parent is some(parent) { is_within_a_child(nodes, around, parent) }
+  }
+}
+
 proof fn ancestor_contains(nodes: [Node], node: NodeId, ancestor: NodeId) {
   require is_linked(nodes), node.index < nodes.size, is_within(nodes, node, ancestor)
   decreases node.index
