@@ -180,21 +180,6 @@ spec fn are_whole_siblings(nodes: [Node], run: Siblings) -> Bool {
     and every node in run.nodes { nodes[node.index].parent == nodes[first.index].parent }
 }
 
-spec fn is_larger(span: Span, than: Span) -> Bool {
-  span.start <= than.start
-    and than.end <= span.end
-    and span.end - span.start > than.end - than.start
-}
-
-// Whether `node` is within every node around start..end that's larger than the range.
-spec fn skips_no_level(nodes: [Node], node: NodeId, range: Span, start: Int, end: Int) -> Bool {
-  every other: NodeId {
-    if is_around(nodes, other, start, end) and is_larger(nodes[other.index].span, range) {
-      is_within(nodes, node, other)
-    }
-  }
-}
-
 proof fn root_contains(nodes: [Node], node: NodeId) {
   require is_linked(nodes), node.index < nodes.size
   decreases node.index

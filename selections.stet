@@ -6,22 +6,15 @@ part of spantree
 // cursor, that's the node at it or an ancestor of that, with empty nodes always skipped. Returns
 // none if the range is the root's whole span or reaches outside it.
 pub fn Tree.next_larger(self, range: Span, preference: Preference) -> NodeId? {
-  // The text that's selected, or for a cursor, the character that it points at.
-  spec start = if range.is_empty() {
-    pointed_at(range.start, preference.boundary)
-  } else {
-    range.start
-  }
-
-  spec end = if range.is_empty() { start + 1 } else { range.end }
-
   claim (result is not none) == is_larger(@span(@root()), range)
   claim if result is some(found) {
     @has(found) and is_larger(@span(found), range) and @span(@root()).contains(@span(found))
   }
 
-  // No level is skipped.
-  claim if result is some(found) { skips_no_level(@nodes, found, range, start, end) }
+  claim if result is some(found) { skips_no_level(@nodes, found, range, preference.boundary) }
+  claim if result is some(found) and range.is_empty() {
+    grows_from_cursor(@nodes, found, range, preference)
+  }
 
   if not @span(@root()).contains(range) { return none }
 
@@ -32,10 +25,13 @@ pub fn Tree.next_larger(self, range: Span, preference: Preference) -> NodeId? {
     @deepest_around(range)
   }
 
+  spec lowest = node
   while not @span(node).strictly_contains(range) {
-    invariant @has(node) and skips_no_level(@nodes, node, range, start, end)
+    invariant @has(node) and skips_no_level(@nodes, node, range, preference.boundary)
+    invariant is_first_above(@nodes, node, lowest, range)
     decreases node.index
 
+    proof if @parent(node) is some(parent) { within_chains(@nodes, lowest, node, parent) }
     node = try @parent(node)
   }
 
@@ -49,7 +45,11 @@ pub type Selection { pub readonly span: Span, earlier: List<Span> }
 
 Selection is Equal
 
-pub fn Selection.new(span: Span) -> Selection { Selection { span, earlier: [] } }
+pub fn Selection.new(span: Span) -> Selection {
+  claim result.span == span and result.earlier.is_empty()
+
+  Selection { span, earlier: [] }
+}
 
 // Grows to the next larger node and returns it. If there's none, nothing changes.
 pub fn Selection.grow<T: Owned>(edit self, tree: Tree<T>, preference: Preference) -> NodeId? {
@@ -60,6 +60,25 @@ pub fn Selection.grow<T: Owned>(edit self, tree: Tree<T>, preference: Preference
       and @earlier == old @earlier + [old @span]
   } else {
     self == old self
+  }
+
+  claim if result is some(grown) {
+    skips_no_level(tree.nodes, grown, old @span, preference.boundary)
+  }
+
+  claim if result is some(grown) and (old @span).is_empty() {
+    grows_from_cursor(tree.nodes, grown, old @span, preference)
+  }
+
+  // No node's span lies between the text that was selected and the text that is now.
+  claim every other: NodeId {
+    if not (old @span).is_empty() and tree.has(other) and is_larger(tree.span(other), old @span) {
+      tree.span(other).contains(@span)
+    }
+  } by {
+    if result is some(grown) and tree.has(other) and is_within(tree.nodes, grown, other) {
+      ancestor_contains(tree.nodes, grown, other)
+    }
   }
 
   // It stays inside the root, so it can keep growing until it's the root's span.

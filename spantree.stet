@@ -6,7 +6,7 @@
 pub module
 
 part building, cursors, ranges, selections, rules
-part rules/reading, rules/empty_nodes, rules/gaps, rules/one_answer, rules/snapping
+part rules/reading, rules/empty_nodes, rules/gaps, rules/one_answer, rules/snapping, rules/growing
 
 import ./spans
 

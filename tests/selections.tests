@@ -26,6 +26,12 @@ test "a cursor in a gap stays inside what it grows to" {
   expect growth(call(), Span.at(each(9, 10)), preference) == "arguments call"
 }
 
+test "a cursor just after a word grows to it, if the gap preference finds it" {
+  expect growth(call(), Span.at(7)) == "arguments call"
+  expect growth(call(), Span.at(7), Preference { ..plain, gap: each(Gap.touching, Gap.previous) })
+    == "b sum arguments call"
+}
+
 test "a missing token doesn't draw growth away from the word at the cursor" {
   first = node("first", 0, 3, [node("x", 2, 3), node("semicolon", 3, 3)])
   tree = tree_of(node("file", 0, 6, [first, node("second", 3, 6)]))
