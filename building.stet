@@ -74,6 +74,7 @@ pub type Builder<T: Owned> { nodes: List<Node>, values: List<T> }
 
 // Starts a tree with its root.
 pub fn Builder.new(take value: T, start: Int, end: Int) -> Builder<T> fails NestingError {
+  claim terminates
   claim fails == (start > end)
   claim if fails error { error == :backwards(Offender { path: [], start, end }) }
   claim if succeeds { result.nodes is [only] and only.span == Span { start, end } }
@@ -96,6 +97,7 @@ pub fn Builder.add(edit self, parent: NodeId, take value: T, start: Int, end: In
   spec room = old @nodes[parent.index].span
   spec path = old @nodes[parent.index].path + [old @nodes[parent.index].children.size]
 
+  claim terminates
   claim succeeds == (room.start <= start <= end <= room.end)
   claim if fails { identical(self, old self) }
 
@@ -150,6 +152,7 @@ pub fn Builder.add(edit self, parent: NodeId, take value: T, start: Int, end: In
 
 // Puts each node's children in source order, and checks that none of them overlap.
 pub fn Builder.finish(take self) -> Tree<T> fails NestingError {
+  claim terminates
   claim fails == has_overlapping_siblings(old @nodes)
   claim if fails error { reports_overlap(old @nodes, error) }
 

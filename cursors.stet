@@ -31,6 +31,7 @@ pub fn Tree.node_at(self, offset: Int, preference: Preference) -> NodeId? {
   spec whole = @span(@root())
   spec character = pointed_at(offset, preference.boundary)
 
+  claim terminates
   claim (result is not none) == (whole.start <= offset <= whole.end)
   claim if result is some(found) { is_node_at(@nodes, found, offset, preference) }
 
@@ -215,6 +216,7 @@ fn Tree.nearest_child(self, parent: NodeId, range: Span, preference: Preference)
 // Returns the leftmost or rightmost empty leaf at an offset. It looks inside the nodes on both
 // sides, since a missing token is often the last child of a node that ends at the cursor.
 fn Tree.empty_leaf_at(self, offset: Int, side: Side) -> NodeId? {
+  claim terminates
   claim (result is not none) == has_empty_node_at(@nodes, offset)
   claim if result is some(leaf) { is_preferred_leaf(@nodes, leaf, offset, side) }
 
@@ -225,10 +227,15 @@ fn Tree.empty_leaf_at(self, offset: Int, side: Side) -> NodeId? {
   }
 
   var pending: List<NodeId> = [@root()]
+  spec var is_seen = @nodes.map(_ => false)
   while pending.pop() is some(node) {
     invariant is_stacked(@nodes, pending, side) and holds_every_leaf(@nodes, pending, offset)
+    invariant visits_once(@nodes, pending, is_seen)
+    decreases is_seen.count(seen => not seen)
 
     spec rest = pending
+    spec was_seen = is_seen
+    spec is_seen = is_seen.with_item_at(node.index, true)
     if @span(node) == Span.at(offset) and @children(node).is_empty() {
       proof top_leaf_is_preferred(@nodes, rest, node, offset, side)
       return node
@@ -246,6 +253,7 @@ fn Tree.empty_leaf_at(self, offset: Int, side: Side) -> NodeId? {
 
     spec pushed = if side is :left { touching.reversed() } else { touching }
     proof children_replace_top(@nodes, rest, node, pushed, offset, side)
+    proof children_are_new(@nodes, rest, node, pushed, was_seen)
   }
 
   prove every node: NodeId { not is_empty_at(@nodes, node, offset) } by {

@@ -12,6 +12,7 @@ pub data Siblings { nodes: List<NodeId>, span: Span }
 pub fn Tree.snap(self, range: Span, preference: Preference) -> Siblings? {
   spec whole = @span(@root())
 
+  claim terminates
   claim (result is not none) == (range.start <= whole.end and whole.start <= range.end)
   claim if result is some(found) { are_whole_siblings(@nodes, found) }
   claim if result is some(found) {
@@ -90,6 +91,7 @@ pub fn Tree.snap(self, range: Span, preference: Preference) -> Siblings? {
 // Like snap, but narrows the range: it keeps only the siblings that are wholly inside it, and
 // returns none if there aren't any.
 pub fn Tree.covered_by(self, range: Span, preference: Preference) -> Siblings? {
+  claim terminates
   claim if result is some(found) {
     are_whole_siblings(@nodes, found)
       and range.start <= found.span.start
@@ -137,6 +139,7 @@ fn Tree.wholly_inside(self, siblings: [NodeId], range: Span) -> List<NodeId> {
 fn Tree.deepest_around(self, range: Span) -> NodeId {
   proved require range.start < range.end, @span(@root()).contains(range)
 
+  claim terminates
   claim is_deepest_around(@nodes, result, range)
 
   var node = @root()

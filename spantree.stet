@@ -52,6 +52,7 @@ pub fn Tree.children(self, node: NodeId) -> [NodeId] { @nodes[node.index].childr
 
 // Returns the child indexes that lead from the root to a node in the caller's own tree.
 pub fn Tree.path(self, node: NodeId) -> List<Int> {
+  claim terminates
   claim if @has(node) { result == @nodes[node.index].path }
 
   // No other node has that path.
@@ -67,6 +68,7 @@ pub fn Tree.path(self, node: NodeId) -> List<Int> {
 fn path_to(nodes: [Node], node: NodeId) -> List<Int> {
   proved require is_linked(nodes), has_true_paths(nodes)
 
+  claim terminates
   claim if node.index < nodes.size { result == nodes[node.index].path }
 
   var path = List<Int>(), current = node
@@ -75,6 +77,8 @@ fn path_to(nodes: [Node], node: NodeId) -> List<Int> {
       current.index < nodes.size
         and nodes[current.index].path + path.reversed() == nodes[node.index].path
     }
+
+    decreases current.index
 
     path.push(nodes[current.index].given_index)
     current = parent

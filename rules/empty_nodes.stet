@@ -188,3 +188,33 @@ proof fn children_replace_top(
     is_within_a_child(nodes, leaf, top)
   }
 }
+
+// A node is only stacked once its parent has been seen, and never again, so the search ends.
+spec fn visits_once(nodes: [Node], pending: [NodeId], is_seen: [Bool]) -> Bool {
+  is_seen.size == nodes.size
+    and has_no_repeats(pending)
+    and (every node in pending { node.index < nodes.size and not is_seen[node.index] })
+    and every node: NodeId {
+      if node.index < nodes.size
+          and (is_seen[node.index] or pending.has(node))
+          and nodes[node.index].parent is some(parent) {
+        is_seen.get(parent.index) == true
+      }
+    }
+}
+
+proof fn children_are_new(
+  nodes: [Node],
+  rest: [NodeId],
+  top: NodeId,
+  pushed: [NodeId],
+  is_seen: [Bool],
+) {
+  require is_linked(nodes), visits_once(nodes, rest + [top], is_seen), has_no_repeats(pushed)
+  require every child in pushed {
+    child.index < nodes.size and nodes[child.index].parent == top
+  }
+
+  claim top.index < is_seen.size
+    and visits_once(nodes, rest + pushed, is_seen.with_item_at(top.index, true))
+}
