@@ -32,6 +32,8 @@ pub fn Tree.of<T: Owned, Source>(
   children_of: fn(Source) -> [Source],
   value_of: fn(Source) -> T,
 ) -> Tree<T> fails NestingError {
+  claim never panics
+
   // The tree has the caller's nodes, all of them and no others.
   claim if succeeds {
     are_copied(result.nodes, result.values, root, span_of, children_of, value_of)
@@ -74,6 +76,7 @@ pub type Builder<T: Owned> { nodes: List<Node>, values: List<T> }
 
 // Starts a tree with its root.
 pub fn Builder.new(take value: T, start: Int, end: Int) -> Builder<T> fails NestingError {
+  claim never panics
   claim terminates
   claim fails == (start > end)
   claim if fails error { error == :backwards(Offender { path: [], start, end }) }
@@ -97,6 +100,7 @@ pub fn Builder.add(edit self, parent: NodeId, take value: T, start: Int, end: In
   spec room = old @nodes[parent.index].span
   spec path = old @nodes[parent.index].path + [old @nodes[parent.index].children.size]
 
+  claim never panics
   claim terminates
   claim succeeds == (room.start <= start <= end <= room.end)
   claim if fails { identical(self, old self) }
@@ -152,6 +156,7 @@ pub fn Builder.add(edit self, parent: NodeId, take value: T, start: Int, end: In
 
 // Puts each node's children in source order, and checks that none of them overlap.
 pub fn Builder.finish(take self) -> Tree<T> fails NestingError {
+  claim never panics
   claim terminates
   claim fails == has_overlapping_siblings(old @nodes)
   claim if fails error { reports_overlap(old @nodes, error) }
@@ -181,6 +186,8 @@ pub fn Builder.finish(take self) -> Tree<T> fails NestingError {
   Tree { nodes, values: take @values }
 }
 
+data Sibling { id: NodeId, span: Span }
+
 fn in_source_order(nodes: [Node], siblings: [NodeId]) -> List<NodeId> fails NestingError {
   proved require is_linked(nodes), has_true_paths(nodes)
   proved require has_no_repeats(siblings), are_in_given_order(nodes, siblings)
@@ -194,16 +201,20 @@ fn in_source_order(nodes: [Node], siblings: [NodeId]) -> List<NodeId> fails Nest
 
   claim if fails error { reports_overlap(nodes, error) }
 
+  // The key only reads its own entry. If it indexed `nodes`, the proof that nothing panics would
+  // rest on an unproved claim about std's sort, and users would be shown that caveat.
+  var sorted = siblings.map(id => Sibling { id, span: nodes[id.index].span })
+
   // The end is in the key so that an empty node comes before a sibling that starts at its offset.
-  sorted = siblings.sorted_by(node => (nodes[node.index].span.start, nodes[node.index].span.end))
+  sorted.sort_by(it => (it.span.start, it.span.end))
   for at in 1..sorted.size {
     (first, second) = (sorted[at - 1], sorted[at])
-    if nodes[first.index].span.overlaps(nodes[second.index].span) {
-      fail :overlapping_siblings(offender(nodes, first), offender(nodes, second))
+    if first.span.overlaps(second.span) {
+      fail :overlapping_siblings(offender(nodes, first.id), offender(nodes, second.id))
     }
   }
 
-  sorted
+  sorted.map(it => it.id)
 }
 
 fn offender(nodes: [Node], node: NodeId) -> Offender {

@@ -31,6 +31,7 @@ pub fn Tree.node_at(self, offset: Int, preference: Preference) -> NodeId? {
   spec whole = @span(@root())
   spec character = pointed_at(offset, preference.boundary)
 
+  claim never panics
   claim terminates
   claim (result is not none) == (whole.start <= offset <= whole.end)
   claim if result is some(found) { is_node_at(@nodes, found, offset, preference) }

@@ -1,6 +1,6 @@
 // Laws about several calls. This file is only here for its proofs, and users can't import it.
 
-import ./spantree { Builder, Preference, Selection, Span, Tree }
+import ./spantree { Builder, NodeId, Preference, Selection, Span, Tree }
 
 // A node that's added to the root is read back from the finished tree just as it was given.
 pub fn keeps_what_was_added(take builder: Builder<Int>, value: Int, span: Span) -> Bool {
@@ -29,6 +29,22 @@ pub fn covering_narrows(tree: Tree<Int>, range: Span, preference: Preference) ->
   covered = tree.covered_by(range, preference) else return true
   snapped = tree.snap(range, preference) else return false
   range.contains(covered.span) and snapped.span.contains(covered.span)
+}
+
+// A tree's own nodes can always be read, so only an id from another tree can cause a panic.
+pub fn answers_can_be_read(tree: Tree<Int>, range: Span, preference: Preference) {
+  claim never panics
+
+  var answers: List<NodeId> = [tree.root()]
+  if tree.node_at(range.start, preference) is some(node) { answers.push(node) }
+  if tree.next_larger(range, preference) is some(node) { answers.push(node) }
+  if tree.snap(range, preference) is some(found) { answers.extend(found.nodes) }
+  if tree.covered_by(range, preference) is some(found) { answers.extend(found.nodes) }
+  for node in answers {
+    _ = (tree.span(node), tree.value(node), tree.path(node))
+    if tree.parent(node) is some(parent) { _ = tree.span(parent) }
+    for child in tree.children(node) { _ = tree.span(child) }
+  }
 }
 
 pub type Command = grow(Preference) | shrink

@@ -12,6 +12,7 @@ pub data Siblings { nodes: List<NodeId>, span: Span }
 pub fn Tree.snap(self, range: Span, preference: Preference) -> Siblings? {
   spec whole = @span(@root())
 
+  claim never panics
   claim terminates
   claim (result is not none) == (range.start <= whole.end and whole.start <= range.end)
   claim if result is some(found) { are_whole_siblings(@nodes, found) }
@@ -91,6 +92,7 @@ pub fn Tree.snap(self, range: Span, preference: Preference) -> Siblings? {
 // Like snap, but narrows the range: it keeps only the siblings that are wholly inside it, and
 // returns none if there aren't any.
 pub fn Tree.covered_by(self, range: Span, preference: Preference) -> Siblings? {
+  claim never panics
   claim terminates
   claim if result is some(found) {
     are_whole_siblings(@nodes, found)

@@ -6,6 +6,7 @@ part of spantree
 // cursor, that's the node at it or an ancestor of that, with empty nodes always skipped. Returns
 // none if the range is the root's whole span or reaches outside it.
 pub fn Tree.next_larger(self, range: Span, preference: Preference) -> NodeId? {
+  claim never panics
   claim terminates
   claim (result is not none) == is_larger(@span(@root()), range)
   claim if result is some(found) {
@@ -54,6 +55,7 @@ pub fn Selection.new(span: Span) -> Selection {
 
 // Grows to the next larger node and returns it. If there's none, nothing changes.
 pub fn Selection.grow<T: Owned>(edit self, tree: Tree<T>, preference: Preference) -> NodeId? {
+  claim never panics
   claim terminates
   claim (result is not none) == is_larger(tree.span(tree.root()), old @span)
   claim if result is some(grown) {
@@ -94,6 +96,7 @@ pub fn Selection.grow<T: Owned>(edit self, tree: Tree<T>, preference: Preference
 
 // Undoes the latest growth. Returns false if the selection is already where it started.
 pub fn Selection.shrink(edit self) -> Bool {
+  claim never panics
   claim terminates
   claim result == not (old @earlier).is_empty()
   claim if result { @earlier + [@span] == old @earlier } else { self == old self }
