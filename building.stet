@@ -203,9 +203,10 @@ fn in_source_order(nodes: [Node], siblings: [NodeId]) -> List<NodeId> fails Nest
 
   // The key only reads its own entry. If it indexed `nodes`, the proof that nothing panics would
   // rest on an unproved claim about std's sort, and users would be shown that caveat.
-  var sorted = siblings.map(id => Sibling { id, span: nodes[id.index].span })
+  var sorted = siblings.map(id => Sibling { id, span: look_up(nodes, id).span })
 
   // The end is in the key so that an empty node comes before a sibling that starts at its offset.
+  spec unsorted = sorted
   sorted.sort_by(it => (it.span.start, it.span.end))
   for at in 1..sorted.size {
     (first, second) = (sorted[at - 1], sorted[at])
@@ -214,6 +215,8 @@ fn in_source_order(nodes: [Node], siblings: [NodeId]) -> List<NodeId> fails Nest
     }
   }
 
+  prove unsorted.map(it => it.id) == siblings
+  proof permutation_map(sorted, unsorted, it => it.id)
   sorted.map(it => it.id)
 }
 
@@ -222,9 +225,6 @@ fn offender(nodes: [Node], node: NodeId) -> Offender {
 
   claim names(result, nodes[node.index])
 
-  Offender {
-    path: path_to(nodes, node),
-    start: nodes[node.index].span.start,
-    end: nodes[node.index].span.end,
-  }
+  span = look_up(nodes, node).span
+  Offender { path: path_to(nodes, node), start: span.start, end: span.end }
 }

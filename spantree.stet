@@ -39,16 +39,20 @@ type Node {
   children: List<NodeId> = [],
 }
 
+// This panics for an id from a larger tree. The claims of `never panics` show that nothing else
+// can.
+fn look_up<Item>(items: [Item], node: NodeId) -> read Item { items[node.index] }
+
 pub fn Tree.root(self) -> NodeId { NodeId { index: 0 } }
 
-pub fn Tree.span(self, node: NodeId) -> Span { @nodes[node.index].span }
+pub fn Tree.span(self, node: NodeId) -> Span { look_up(@nodes, node).span }
 
-pub fn Tree.value(self, node: NodeId) -> read T { @values[node.index] }
+pub fn Tree.value(self, node: NodeId) -> read T { look_up(@values, node) }
 
-pub fn Tree.parent(self, node: NodeId) -> NodeId? { @nodes[node.index].parent }
+pub fn Tree.parent(self, node: NodeId) -> NodeId? { look_up(@nodes, node).parent }
 
 // Returns a node's children in source order. Empty ones at the same offset keep the order given.
-pub fn Tree.children(self, node: NodeId) -> [NodeId] { @nodes[node.index].children }
+pub fn Tree.children(self, node: NodeId) -> [NodeId] { look_up(@nodes, node).children }
 
 // Returns the child indexes that lead from the root to a node in the caller's own tree.
 pub fn Tree.path(self, node: NodeId) -> List<Int> {
@@ -72,7 +76,7 @@ fn path_to(nodes: [Node], node: NodeId) -> List<Int> {
   claim if node.index < nodes.size { result == nodes[node.index].path }
 
   var path = List<Int>(), current = node
-  while nodes[current.index].parent is some(parent) {
+  while look_up(nodes, current).parent is some(parent) {
     invariant if node.index < nodes.size {
       current.index < nodes.size
         and nodes[current.index].path + path.reversed() == nodes[node.index].path
@@ -80,7 +84,7 @@ fn path_to(nodes: [Node], node: NodeId) -> List<Int> {
 
     decreases current.index
 
-    path.push(nodes[current.index].given_index)
+    path.push(look_up(nodes, current).given_index)
     current = parent
   }
 
