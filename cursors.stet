@@ -61,12 +61,6 @@ pub fn Tree.node_at(self, offset: Int, preference: Preference) -> NodeId? {
       and if preference.gap is :parent { is_around(@nodes, found, character, character + 1) }
   }
 
-  prove every other: NodeId {
-    if @has(other) { whole.contains(@span(other)) }
-  } by {
-    root_contains(@nodes, other)
-  }
-
   if not @span(@root()).contains(Span.at(offset)) { return none }
   if preference.empty is :include and @empty_leaf_at(offset, preference.boundary) is some(leaf) {
     return leaf

@@ -29,6 +29,7 @@ pub fn Tree.next_larger(self, range: Span, preference: Preference) -> NodeId? {
 
   spec lowest = node
   while not @span(node).strictly_contains(range) {
+    // No node that the climb has passed was larger than the range.
     invariant @has(node) and skips_no_level(@nodes, node, range, preference.boundary)
     invariant is_first_above(@nodes, node, lowest, range)
     decreases node.index

@@ -80,18 +80,6 @@ proof fn further_is_inherited(
   require is_further(nodes, a, b, side), is_within(nodes, in_a, a), is_within(nodes, in_b, b)
 
   claim is_further(nodes, in_a, in_b, side)
-
-  prove every above: NodeId {
-    if is_within(nodes, a, above) { is_within(nodes, in_a, above) }
-  } by {
-    within_chains(nodes, in_a, a, above)
-  }
-
-  prove every above: NodeId {
-    if is_within(nodes, b, above) { is_within(nodes, in_b, above) }
-  } by {
-    within_chains(nodes, in_b, b, above)
-  }
 }
 
 proof fn is_within_a_child(nodes: [Node], node: NodeId, ancestor: NodeId) {
@@ -164,21 +152,6 @@ proof fn children_replace_top(
   }
 
   claim is_stacked(nodes, rest + pushed, side), holds_every_leaf(nodes, rest + pushed, offset)
-
-  prove every child in pushed {
-    is_within(nodes, child, top) and is_within(nodes, child, child)
-  }
-
-  prove every node in rest { is_further(nodes, top, node, side) }
-  prove every child in pushed {
-    every node in rest { is_further(nodes, child, node, side) }
-  } by {
-    further_is_inherited(nodes, top, node, child, node, side)
-  }
-
-  prove every j, child in pushed {
-    every i in 0..j { is_further(nodes, child, pushed[i], side) }
-  }
 
   prove every leaf: NodeId {
     if is_empty_leaf_at(nodes, leaf, offset) and is_within(nodes, leaf, top) {

@@ -18,6 +18,7 @@ proof fn only_one_node_at(
   if preference.empty is :include and has_empty_node_at(nodes, offset) {
     further_goes_one_way(nodes, a, b, preference.boundary)
   } else {
+    // Each is within the other, so they're one node.
     way_has_one_end(nodes, a, b, offset, preference)
     way_has_one_end(nodes, b, a, offset, preference)
     ancestors_come_first(nodes, a, b)
@@ -81,7 +82,6 @@ proof fn ways_part_once(
 
   within_chains(nodes, b, low_b, high_a)
   siblings_share_nothing(nodes, b, high_a, high_b)
-  if low_a == high_a and low_b != high_b { siblings_share_nothing(nodes, b, low_b, high_b) }
 }
 
 proof fn further_goes_one_way(nodes: [Node], a: NodeId, b: NodeId, side: Side) {
@@ -158,9 +158,6 @@ proof fn way_has_one_end(
   root_contains(nodes, end)
   if nodes[step.index].parent is some(parent) {
     way_has_one_end(nodes, end, parent, offset, preference)
-    if end == parent {
-      only_one_choice(nodes, parent, step, none, offset, preference)
-    }
 
     is_within_a_child(nodes, end, parent)
     prove every child in nodes[parent.index].children {
