@@ -5,6 +5,9 @@
   the steps, so it does nothing and returns false. It doesn't guess at a child.
 - Is it an error to list children out of source order? Some parsers do, as in `a if b else c`, and
   such a tree has only one meaning, so it's accepted.
+- Which is the leftmost of several empty siblings at one offset? Their spans can't say, so the order
+  that they were given in is taken as their order in the text, and the boundary preference then
+  picks an end. It's the one place where that order has a bearing on rule 3.
 
 ## Rules that must always hold
 1. A tree is accepted exactly when its nodes nest: no span runs backwards, every child is inside its

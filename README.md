@@ -46,8 +46,8 @@ demo/main.stet is a longer example, with a node left by error recovery.
 Offsets are Ints in any unit, and a span doesn't include its end. Give the root the whole text's
 span, since nothing is found outside it. Children can come in any order.
 
-`Tree.of` reads nodes that hold their children. For an arena, or rows that name their parents, use
-a Builder:
+`Tree.of` reads nodes that hold their children, and doesn't look for cycles. For an arena, or rows
+that name their parents, use a Builder:
 
 ```stet
 var builder = Builder<Text>.new("sentence", 0, 11)
@@ -94,25 +94,62 @@ If `gap` finds no such child, the answer is the parent. If it finds one, a curso
 inside it by the same rule.
 
 ## What's proved
-These hold for every call that returns. The proofs are checked for trees of Int and of Text.
+The proofs are checked for trees of Int and of Text. They take it that memory doesn't run out, and
+that a `NodeId` is used with its own tree.
+
+**Building**
 - A Builder accepts a tree exactly when no span runs backwards, every child is inside its parent
   and no siblings overlap. Every Tree nests in that way.
-- `node_at` finds a node exactly when the offset is in the root. Unless an included empty node
-  wins, the answer is at or below every node that has the character on the preferred side. With
-  `:parent` and `:skip`, it's the deepest of those, or the root if there are none.
-- `snap` answers exactly when the range touches the root. It gives whole siblings in order, and
-  leaves out no sibling of theirs that shares text with the range. What `covered_by` gives is whole
-  siblings inside the range.
-- A selection inside the root grows to a strictly larger range, until it's the root's span. It
-  skips no larger node around the selected text, or around the character that a cursor points at.
+- Each node keeps the span, the value and the parent that it was given. Its path follows the order
+  in which children were given, and no other node has that path.
+- A refusal has the true paths and offsets of the nodes at fault. For an overlap, those are two
+  different siblings that do overlap, with the earlier in the text first.
+- `Tree.of` copies every node of your tree and no others, or else names a fault that's really at
+  those paths in it. That's proved for a type and functions like those in the first example, and
+  says nothing of functions that have effects.
+
+**Asking**
+- `node_at` finds a node exactly when the offset is in the root. It's the one that the table of
+  preferences gives, at a boundary, in a gap and among empty nodes, and no other node fits that
+  table. Unless an included empty node wins, it's at or below every node that has the character on
+  the preferred side.
+- `snap` answers exactly when the range touches the root, with whole siblings in order. They're
+  just the children that the range reaches in the deepest node around it. If the range is that
+  node's span, the answer is that node. If it reaches no child, the gap preference decides, and a
+  cursor snaps to the node at it. A range with text in it never spills out of a node that it was
+  in, and never loses or cuts a leaf that it had some of.
+- `covered_by` gives exactly those of snap's siblings that are wholly inside the range.
+- A selection inside the root grows to a strictly larger range, until it's the root's span. Neither
+  `grow` nor `next_larger` skips a larger node around the selected text, or around the character
+  that a cursor points at. A cursor grows to the first larger node on the way up from the node at
+  it, with empty nodes skipped.
 - Each shrink goes back to the range before the latest growth that's not yet undone.
+- `Span`'s methods mean what their comments say.
+
+**Panics and loops**
+- Building, the queries, `grow` and `shrink` never panic, and nor does reading a node that
+  `node_at`, `snap`, `covered_by` or `next_larger` returned. The functions that you give `Tree.of`
+  still can.
+- All of those calls end, apart from `Tree.of`, which may not if your nodes form a cycle.
+
+`stet add` reports 2 unproved guards and 6 loops that may not terminate, because it counts them
+without using the claims. The claims rule out all but the two cases above: an id from another tree,
+and a cycle given to `Tree.of`.
+
+The one-line methods `root`, `span`, `value`, `parent` and `children` have no claims of their own,
+and some other claims are stated in terms of them. That they read back what was added is proved for
+a child of the root, and tested for the rest.
 
 ## What's only tested
-- The choice in a gap or among empty nodes, the level that `snap` works at, and that `covered_by`
-  misses nothing. Every query is compared with a plain model, on all small trees and on generated
-  ones.
-- `Tree.of`, nodes' values and paths, and what an error says.
-- That calls end and don't panic, including on trees a million nodes wide or deep.
+- That `Tree.of` ends on a real tree.
+- The wording of an error, and how a Span prints.
+- That snapping a snapped range doesn't move it.
+- Trees that are a million nodes wide or deep. No limit on time or memory is proved.
 
-A Span's start is checked at run time to be no greater than its end. `Span.between` takes its ends
-in either order.
+The claims could share a mistake with the code, so every query is also compared with a plain model,
+on all small trees and on generated ones. So is `Tree.of`, on sound trees and on broken ones.
+
+## What's checked at run time
+- A Span's start is no greater than its end. `Span.between` takes its ends in either order.
+- A `NodeId` is within the size of the tree or builder that it's given to. That doesn't catch every
+  id from another tree.

@@ -26,6 +26,8 @@ pub NestingError is Shown {
 
 // Reads a tree whose nodes hold their children. `span_of` returns a node's start and end, and
 // `value_of` returns what to keep of it. For a tree that's stored another way, use a Builder.
+//
+// A node mustn't be its own descendant, or this may go on until memory runs out.
 pub fn Tree.of<T: Owned, Source>(
   root: Source,
   span_of: fn(Source) -> (Int, Int),

@@ -1,4 +1,5 @@
-// The terms that the package's claims are written in. None of this is compiled.
+// The terms that the package's claims are written in. Those that belong to one call are in rules/.
+// None of this is compiled.
 
 part of spantree
 

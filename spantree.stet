@@ -39,8 +39,7 @@ type Node {
   children: List<NodeId> = [],
 }
 
-// This panics for an id from a larger tree. The claims of `never panics` show that nothing else
-// can.
+// Only an id from another tree can make this panic, as the claims of `never panics` show.
 fn look_up<Item>(items: [Item], node: NodeId) -> read Item { items[node.index] }
 
 pub fn Tree.root(self) -> NodeId { NodeId { index: 0 } }
