@@ -94,8 +94,8 @@ If `gap` finds no such child, the answer is the parent. If it finds one, a curso
 inside it by the same rule.
 
 ## What's proved
-The proofs are checked for trees of Int and of Text. They take it that memory doesn't run out, and
-that a `NodeId` is used with its own tree.
+The proofs are checked for trees of Int, and most of them for Text too. They take it that memory
+doesn't run out, and that a `NodeId` is used with its own tree.
 
 **Building**
 - A Builder accepts a tree exactly when no span runs backwards, every child is inside its parent
