@@ -5,8 +5,12 @@ import spantree { Builder, Preference, Selection, Span, Tree }
 const node_count = 1_000_000
 const preference = Preference { boundary: :right, gap: :nearest, empty: :include }
 
+// A walk to the root takes well under a second, or hours if each step searches from the top.
+const patience = 20s
+
 data Nested { start: Int, end: Int, children: List<Nested> }
 data WrongAnswer { query: Text }
+data TooSlow { steps_done: Int }
 
 fn confirm(query: Str, is_right: Bool) {
   if not is_right { fail WrongAnswer { query } }
@@ -47,8 +51,10 @@ fn try_deep_tree() {
   confirm("snap", tree.snap(Span.between(0, 2), preference)?.span == Span.between(-1, 1))
 
   var selection = Selection.new(Span.at(0))
-  for level in 1..=10 {
+  deadline = Clock.monotonic() + patience
+  for level in 1..=node_count {
     confirm("grow", selection.grow(tree, preference) is some(node) and tree.value(node) == level)
+    if Clock.monotonic() > deadline { fail TooSlow { steps_done: level } }
   }
 }
 
