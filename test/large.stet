@@ -1,4 +1,5 @@
-// Runs each query on trees of a million nodes, to catch a recursion or a scan of all the siblings.
+// Runs each query on trees of a million nodes, to catch a recursion, a scan of all the siblings,
+// or a walk that starts again from the root at each step.
 
 import spantree { Builder, Preference, Selection, Span, Tree }
 
@@ -58,10 +59,65 @@ fn try_deep_tree() {
   }
 }
 
+// Each level is wider than the one inside it by `before` and `after`, where it has a leaf. It's
+// made of `copies` nodes that share its span, and the deepest of them has the level as its value.
+fn chain(levels: Int, before: Int, after: Int, copies: Int) -> Tree<Int> {
+  var builder = Builder<Int>.new(-1, -levels * before, 2 + levels * after)
+  var parent = builder.root()
+  for level in reverse 0..=levels {
+    (start, end) = (-level * before, 2 + level * after)
+    for left in reverse 0..copies {
+      parent = builder.add(parent, if left == 0 { level } else { -1 }, start, end)
+    }
+
+    if level > 0 {
+      _ = builder.add(parent, -1, start, start + before)
+      _ = builder.add(parent, -1, end - after, end)
+    }
+  }
+
+  builder.finish()
+}
+
+// A walk takes time for the levels that it passes, whatever their shape, and however often it turns
+// back.
+fn try_walks() {
+  levels = node_count / 4
+  for (before, after) in [(0, 1), (1, 0), (1, 1)] {
+    for copies in 1..=2 {
+      tree = chain(levels, before, after, copies)
+      for start in [Span.at(1), Span.between(0, 1)] {
+        for steps_back in 0..=2 { walk(tree, levels, start, steps_back) }
+      }
+    }
+  }
+}
+
+// Goes to the root and back. After each new level on the way up, it shrinks and grows again.
+fn walk(tree: Tree<Int>, levels: Int, start: Span, steps_back: Int) {
+  var selection = Selection.new(start)
+  deadline = Clock.monotonic() + patience
+  for level in 0..=levels {
+    lowest = max(level - steps_back, 0)
+    for _ in lowest..level { confirm("shrink", selection.shrink()) }
+    for next in lowest..=level {
+      confirm("grow", selection.grow(tree, preference) is some(node) and tree.value(node) == next)
+    }
+
+    if Clock.monotonic() > deadline { fail TooSlow { steps_done: level } }
+  }
+
+  confirm("grow", selection.grow(tree, preference) is none)
+  for _ in 0..=levels { confirm("shrink", selection.shrink()) }
+  confirm("shrink", selection.span == start)
+}
+
 fn main() {
   start = Clock.monotonic()
   try_wide_tree()
-  middle = Clock.monotonic()
+  wide = Clock.monotonic()
+  try_walks()
+  walks = Clock.monotonic()
   try_deep_tree()
-  Console.print("wide: {middle - start}, deep: {Clock.monotonic() - middle}")
+  Console.print("wide: {wide - start}, walks: {walks - wide}, deep: {Clock.monotonic() - walks}")
 }
