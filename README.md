@@ -77,7 +77,8 @@ or panics.
 
 A query does a few binary searches at each level, and steps through the siblings that it returns
 and any empty ones beside it. Among a million siblings, that's about a microsecond. There's no
-limit on depth.
+limit on depth. A Selection carries on from the node that it last grew to, so use one to walk to the
+root. A loop over `next_larger` would search from the top at each step.
 
 ## Preferences
 | Field | Case | What it chooses |
@@ -144,7 +145,8 @@ a child of the root, and tested for the rest.
 - That `Tree.of` ends on a real tree.
 - The wording of an error, and how a Span prints.
 - That snapping a snapped range doesn't move it.
-- Trees that are a million nodes wide or deep. No limit on time or memory is proved.
+- Trees that are a million nodes wide or deep, and that growing to the root of one is quick. No
+  limit on time or memory is proved.
 
 The claims could share a mistake with the code, so every query is also compared with a plain model,
 on all small trees and on generated ones. So is `Tree.of`, on sound trees and on broken ones.

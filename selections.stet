@@ -20,18 +20,32 @@ pub fn Tree.next_larger(self, range: Span, preference: Preference) -> NodeId? {
 
   if not @span(@root()).contains(range) { return none }
 
-  var node = if range.is_empty() {
+  lowest = if range.is_empty() {
     // Starting from a missing token would jump to its statement, past the word at the cursor.
     try @node_at(range.start, Preference { ..preference, empty: :skip })
   } else {
     @deepest_around(range)
   }
 
-  spec lowest = node
+  @climb(lowest, range)
+}
+
+// Returns the first node that's larger than the range, on the way up from `lowest`.
+fn Tree.climb(self, lowest: NodeId, range: Span) -> NodeId? {
+  proved require @has(lowest)
+
+  claim terminates
+  claim (result is not none) == is_larger(@span(@root()), range)
+  claim if result is some(found) {
+    @has(found) and is_larger(@span(found), range) and @span(@root()).contains(@span(found))
+  }
+
+  claim if result is some(found) { is_first_above(@nodes, found, lowest, range) }
+
+  var node = lowest
   while not @span(node).strictly_contains(range) {
     // No node that the climb has passed was larger than the range.
-    invariant @has(node) and skips_no_level(@nodes, node, range, preference.boundary)
-    invariant is_first_above(@nodes, node, lowest, range)
+    invariant @has(node) and is_first_above(@nodes, node, lowest, range)
     decreases node.index
 
     proof if @parent(node) is some(parent) { within_chains(@nodes, lowest, node, parent) }
@@ -44,7 +58,14 @@ pub fn Tree.next_larger(self, range: Span, preference: Preference) -> NodeId? {
 
 // A range that remembers what it grew from. Start a new one when the user moves the cursor or
 // edits the text.
-pub type Selection { pub readonly span: Span, earlier: List<Span> }
+pub type Selection {
+  pub readonly span: Span,
+  earlier: List<Span>,
+
+  // The node that each of those ranges grew to.
+  grown_to: List<NodeId> = [],
+}
+  claim @grown_to.size == @earlier.size
 
 Selection is Equal
 
@@ -89,10 +110,40 @@ pub fn Selection.grow<T: Owned>(edit self, tree: Tree<T>, preference: Preference
   // It stays inside the root, so it can keep growing until it's the root's span.
   claim if result is not none { tree.span(tree.root()).contains(@span) }
 
-  node = try tree.next_larger(@span, preference)
+  // Searching from the root at each step would make a walk cost the square of the tree's depth.
+  node = try if @node_in(tree) is some(selected) {
+    tree.climb(selected, @span)
+  } else {
+    tree.next_larger(@span, preference)
+  }
+
   @earlier.push(@span)
+  @grown_to.push(node)
   @span = tree.span(node)
   node
+}
+
+// Returns a node that has exactly the selected text, if the latest growth tells of one. That may
+// have been in another tree, so its node is checked.
+fn Selection.node_in<T: Owned>(self, tree: Tree<T>) -> NodeId? {
+  claim if result is some(found) {
+    tree.has(found) and tree.span(found) == @span and not @span.is_empty()
+  }
+
+  // So a climb from it misses none of the larger nodes.
+  claim every other: NodeId {
+    if result is some(found) and tree.has(other) and is_larger(tree.span(other), @span) {
+      is_within(tree.nodes, found, other)
+    }
+  } by {
+    if result is some(found) and tree.has(other) and is_larger(tree.span(other), @span) {
+      sharing_nodes_nest(tree.nodes, found, other)
+      if is_within(tree.nodes, other, found) { ancestor_contains(tree.nodes, other, found) }
+    }
+  }
+
+  node = try @grown_to.last()
+  if not @span.is_empty() and tree.nodes.get(node.index)?.span == @span { node } else { none }
 }
 
 // Undoes the latest growth. Returns false if the selection is already where it started.
@@ -103,6 +154,7 @@ pub fn Selection.shrink(edit self) -> Bool {
   claim if result { @earlier + [@span] == old @earlier } else { self == old self }
 
   @span = @earlier.pop() else return false
+  _ = @grown_to.pop()
   true
 }
 

@@ -104,3 +104,26 @@ test "shrinking retraces growth however the two are mixed" (offset: u8, commands
     }
   }
 }
+
+// A caller should start a new selection after an edit, but one that's kept mustn't be misled.
+test "a selection grows by the tree that it's given, whichever it grew in before" (
+  first: List<Stroke>,
+  second: List<Stroke>,
+  offset: u8,
+  steps: List<(Bool, Command)>,
+) {
+  versions = [model.rows_of(first), model.rows_of(second)]
+  trees = versions.map(rows => model.tree_of(rows))
+  var selection = Selection.new(Span.at(Int(offset) % (versions[0][0].end + 1)))
+  for (is_second, command) in steps {
+    at = if is_second { 1 } else { 0 }
+    (rows, tree, before) = (versions[at], trees[at], selection.span)
+    match command {
+      :grow(preference) => {
+        expect selection.grow(tree, preference).map(grown => rows[tree.value(grown)])
+          == model.next_larger(rows, before.start, before.end, preference)
+      }
+      :shrink => _ = selection.shrink()
+    }
+  }
+}
