@@ -101,8 +101,9 @@ doesn't run out, and that a `NodeId` is used with its own tree.
 **Building**
 - A Builder accepts a tree exactly when no span runs backwards, every child is inside its parent
   and no siblings overlap. Every Tree nests in that way.
-- Each node keeps the span, the value and the parent that it was given. Its path follows the order
-  in which children were given, and no other node has that path.
+- Each node keeps the span, the value and the parent that it was given, and `span`, `value`,
+  `parent` and `children` read them back. Its path follows the order in which children were given,
+  and no other node has that path.
 - A refusal has the true paths and offsets of the nodes at fault. For an overlap, those are two
   different siblings that do overlap, with the earlier in the text first.
 - `Tree.of` copies every node of your tree and no others, or else names a fault that's really at
@@ -136,10 +137,6 @@ doesn't run out, and that a `NodeId` is used with its own tree.
 `stet add` reports 2 unproved guards and 6 loops that may not terminate, because it counts them
 without using the claims. The claims rule out all but the two cases above: an id from another tree,
 and a cycle given to `Tree.of`.
-
-The one-line methods `root`, `span`, `value`, `parent` and `children` have no claims of their own,
-and some other claims are stated in terms of them. That they read back what was added is proved for
-a child of the root, and tested for the rest.
 
 ## What's only tested
 - That `Tree.of` ends on a real tree.

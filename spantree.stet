@@ -6,7 +6,8 @@
 pub module
 
 part building, cursors, ranges, selections, rules
-part rules/reading, rules/empty_nodes, rules/gaps, rules/one_answer, rules/snapping, rules/growing
+part rules/getters, rules/reading, rules/empty_nodes, rules/gaps, rules/one_answer
+part rules/snapping, rules/growing
 
 import ./spans
 
