@@ -67,13 +67,13 @@ offsets of each node at fault. A path is the child indexes that lead to a node i
 | `tree.node_at(offset, preference)` | The deepest node at a cursor. |
 | `tree.snap(range, preference)` | The whole siblings that a range reaches, and their span. |
 | `tree.covered_by(range, preference)` | Just those of them that are wholly inside the range. |
-| `tree.next_larger(range, preference)` | The smallest node that contains the range and is larger. |
-| `selection.grow(tree, preference)` | That node, which it selects, or none once the root is selected. |
+| `tree.next_larger(range, preference)` | The smallest node that contains the range and is larger. For a cursor, the preferences choose the way. |
+| `selection.grow(tree, preference)` | That node, which it selects, or none if the selection is the root's span or reaches outside it. |
 | `selection.shrink()` | Whether there was a growth to undo. |
 | `tree.value(node)`, `span`, `path`, `parent`, `children` | What's known of a node. |
 
 A `NodeId` only means something to the tree that it came from. In another it names some other node,
-or panics.
+or panics. So drop your ids when you parse the text again.
 
 A query does a few binary searches at each level, and steps through the siblings that it returns
 and any empty ones beside it. Among a million siblings, that's about a microsecond. There's no
@@ -136,7 +136,8 @@ doesn't run out, and that a `NodeId` is used with its own tree.
 
 `stet add` reports 2 unproved guards and 6 loops that may not terminate, because it counts them
 without using the claims. The claims rule out all but the two cases above: an id from another tree,
-and a cycle given to `Tree.of`.
+and a cycle given to `Tree.of`. A program that says `must not panic` or `must terminate` is refused
+for them too. Write `claim never panics` and `claim terminates` on your own functions instead.
 
 ## What's only tested
 - That `Tree.of` ends on a real tree.

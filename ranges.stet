@@ -8,7 +8,8 @@ pub data Siblings { nodes: List<NodeId>, span: Span }
 // Widens a range to the whole of each sibling that it reaches, and trims the gaps at its ends.
 // These are children of the deepest node around the range, or else that node itself, if the range
 // is exactly its span or it's a leaf. In a gap, the gap preference decides, and a cursor snaps to
-// the node at it. Any part that's outside the root is ignored, and if all is, the result is none.
+// the node at it. Any part that's outside the root is ignored, so a range that only meets the root
+// at an end is a cursor there. The result is none if it doesn't touch the root.
 pub fn Tree.snap(self, range: Span, preference: Preference) -> Siblings? {
   spec whole = @span(@root())
 

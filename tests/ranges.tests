@@ -48,10 +48,21 @@ test "what's outside the root is ignored" {
   expect snapped(17, 99) == "nothing"
 }
 
+test "a range that only meets the root at an end is a cursor there" {
+  expect snapped(-5, 0) == "max at 0..3"
+  expect snapped(16, 99) == "call at 0..16"
+  expect snapped(16, 99, Preference { ..plain, boundary: :left }) == "arguments at 3..16"
+}
+
 test "a range covers only the siblings that are wholly inside it" {
   expect covered(4, 16) == "sum cd at 4..15"
   expect covered(6, 16) == "cd at 13..15"
   expect covered(6, 14) == "nothing"
+}
+
+test "a range that cuts two siblings covers nothing inside them" {
+  expect covered(3, 8) == "sum at 4..7"
+  expect covered(2, 8) == "nothing"
 }
 
 fn extent(rows: [Row]) -> Span? {

@@ -46,6 +46,12 @@ test "nodes that share a span are one step" {
   expect growth(tree, Span.between(1, 2)) == "name block"
 }
 
+test "a cursor that points past the root's edge grows to the node that the gap preference names" {
+  tree = tree_of(node("file", 0, 4, [node("block", 0, 4)]))
+  expect growth(tree, Span.at(4)) == "file"
+  expect growth(tree, Span.at(4), Preference { ..plain, gap: :touching }) == "block"
+}
+
 test "the root's span, and a range that reaches outside it, can't grow" {
   expect growth(call(), each(Span.between(0, 16), Span.between(10, 17), Span.at(-1))) == ""
 }
