@@ -8,9 +8,9 @@
 - Should a range that only meets the root at an end snap to anything? With a root at 10..20, 20..25
   counts as a cursor at 20, and can snap to the whole root, though 21..25 gives none. It could give
   none too, as it has none of the root's text.
-- Should `covered_by` look inside a sibling that the range cuts? It stays at snap's level, so `x(a+b`
-  in `max(a+b)` covers nothing, while `(a+b` covers the sum. Looking inside could find nodes that
-  aren't siblings of each other.
+- Should `covered_by` look inside a sibling that the range cuts? It stays at snap's level, so
+  `x(a+b` in `max(a+b)` covers nothing, while `(a+b` covers the sum. Looking inside could find nodes
+  that aren't siblings of each other.
 - Should an id from another tree be caught? Today it can quietly name the wrong node, as after a
   file is parsed again. To catch it, each tree would need a stamp, such as a version number from the
   caller.
@@ -43,7 +43,7 @@
 - A range that's exactly a node's span, or part of a leaf, snaps to that node. One that's all in a
   gap snaps to the child that the gap preference names, or else to the parent.
 - Snapping ignores the part of a range that's outside the root, but such a range doesn't grow.
-- Nodes that share a span are one step of growth, which returns the deepest of them. The exception
-  is a cursor that points past the root's edge: it grows to the root itself, unless the gap
-  preference names a child.
+- Nodes that share a span are one step of growth, which returns the deepest of them. But a cursor
+  that points past the root's edge grows to the root itself, unless the gap preference names a
+  child.
 - Growth always skips empty nodes, so a missing token can't draw it past the word at the cursor.

@@ -178,6 +178,8 @@ pub fn Builder.finish(take self) -> Tree<T> fails NestingError {
   spec given = nodes
   for at in 0..nodes.size {
     invariant is_linked(nodes) and has_true_paths(nodes) and has_same_shape(nodes, given)
+
+    // The nodes that are still to do are as the builder left them, and the rest are sorted.
     invariant every i in at..nodes.size { are_in_given_order(nodes, nodes[i].children) }
     invariant every i in 0..at { are_in_order(nodes, nodes[i].children) }
 

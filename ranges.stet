@@ -147,8 +147,9 @@ fn Tree.deepest_around(self, range: Span) -> NodeId {
 
   var node = @root()
   while @child_holding(node, range.start, :right) is some(child) and @span(child).contains(range) {
-    // The node is around the range, and no child that the search passed by is.
     invariant is_around(@nodes, node, range.start, range.end) and is_within(@nodes, node, @root())
+
+    // No child that the search passed by is around the range.
     invariant missed_no_turn(@nodes, node, range.start, range.end)
     decreases @nodes.size - node.index
 

@@ -138,7 +138,6 @@ fn Selection.node_in<T: Owned>(self, tree: Tree<T>) -> NodeId? {
   } by {
     if result is some(found) and tree.has(other) and is_larger(tree.span(other), @span) {
       sharing_nodes_nest(tree.nodes, found, other)
-      if is_within(tree.nodes, other, found) { ancestor_contains(tree.nodes, other, found) }
     }
   }
 
