@@ -136,8 +136,10 @@ doesn't run out, and that a `NodeId` is used with its own tree.
 
 `stet add` reports 2 unproved guards and 6 loops that may not terminate, because it counts them
 without using the claims. The claims rule out all but the two cases above: an id from another tree,
-and a cycle given to `Tree.of`. A program that says `must not panic` or `must terminate` is refused
-for them too. Write `claim never panics` and `claim terminates` on your own functions instead.
+and a cycle given to `Tree.of`.
+
+Those guards and loops also stop the release of a program that says `must not panic` or
+`must terminate`. Write `claim never panics` and `claim terminates` on your own functions instead.
 
 ## What's only tested
 - That `Tree.of` ends on a real tree.
