@@ -21,3 +21,8 @@ pub fn call() -> Tree<Text> {
   arguments = node("arguments", 3, 16, [sum, node("missing", 10, 10), node("cd", 13, 15)])
   tree_of(node("call", 0, 16, [node("max", 0, 3), arguments]))
 }
+
+// One sentence of a longer text, so there are offsets on both sides of the root.
+pub fn sentence() -> Tree<Text> {
+  tree_of(node("sentence", 10, 20, [node("first", 10, 14), node("last", 16, 20)]))
+}

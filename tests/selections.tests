@@ -1,6 +1,6 @@
 import spantree { EmptyNodes, Gap, Preference, Selection, Side, Span, Tree }
 import ./model { Row, Stroke }
-import ./samples { call, node, tree_of }
+import ./samples { call, node, sentence, tree_of }
 
 const plain = Preference { boundary: :right, gap: :parent, empty: :skip }
 
@@ -52,8 +52,41 @@ test "a cursor that points past the root's edge grows to the node that the gap p
   expect growth(tree, Span.at(4), Preference { ..plain, gap: :touching }) == "block"
 }
 
-test "the root's span, and a range that reaches outside it, can't grow" {
-  expect growth(call(), each(Span.between(0, 16), Span.between(10, 17), Span.at(-1))) == ""
+// Lists each growth's node and range, and checks that shrinking goes back through those ranges.
+fn steps_from(tree: Tree<Text>, start: Int, end: Int, preference: Preference) -> Text {
+  var selection = Selection.new(Span { start, end }), trail = List<Span>(), steps = List<Text>()
+  loop {
+    before = selection.span
+    grown = selection.grow(tree, preference) else break
+    trail.push(before)
+    steps.push("{tree.value(grown)} {selection.span}")
+  }
+
+  for span in reverse trail { expect selection.shrink() and selection.span == span }
+  expect not selection.shrink() and selection.span == Span { start, end }
+  steps.join(", ")
+}
+
+test "a selection that's partly or wholly outside the root takes it in, in one step" {
+  preference = each(model.every_preference())
+  expect steps_from(sentence(), 5, 12, preference) == "sentence 5..20"
+  expect steps_from(sentence(), each(18, 20, 22), 25, preference) == "sentence 10..25"
+  expect steps_from(sentence(), 3, 3, preference) == "sentence 3..20"
+  expect steps_from(call(), 10, 17, preference) == "call 0..17"
+  expect steps_from(call(), -1, -1, preference) == "call -1..16"
+  expect steps_from(tree_of(node("blank", 10, 10)), 12, 15, preference) == "blank 10..15"
+}
+
+test "next_larger names no node for a range that reaches outside the root" {
+  expect sentence().next_larger(Span.between(5, 12), each(model.every_preference())) is none
+}
+
+test "growth stops once the selection contains the root" {
+  preference = each(model.every_preference())
+  (start, end) = each((10, 20), (5, 20), (5, 25))
+  expect steps_from(sentence(), start, end, preference) == ""
+  expect steps_from(call(), 0, 16, preference) == ""
+  expect steps_from(sentence(), 11, 12, preference) == "first 10..14, sentence 10..20"
 }
 
 // Grows as far as the model does, and then shrinks all the way back.
