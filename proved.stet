@@ -47,6 +47,21 @@ pub fn answers_can_be_read(tree: Tree<Int>, range: Span, preference: Preference)
   }
 }
 
+// Wherever a selection starts, it never gets stuck short of the root or loses what was selected.
+pub fn growing_reaches_the_root(tree: Tree<Int>, start: Span, preference: Preference) -> Bool {
+  claim terminates
+  claim result
+
+  whole = tree.span(tree.root())
+  var selection = Selection.new(start)
+  while selection.grow(tree, preference) is not none {
+    invariant selection.span.contains(start)
+    decreases max(selection.span.start - whole.start, 0) + max(whole.end - selection.span.end, 0)
+  }
+
+  selection.span.contains(start) and selection.span.contains(whole)
+}
+
 pub type Command = grow(Preference) | shrink
 
 // However growing and shrinking are mixed, each shrink goes back to the range before the latest

@@ -77,22 +77,28 @@ pub fn Selection.new(span: Span) -> Selection {
 
 // Grows to the next larger node and returns it. If there's none, nothing changes.
 pub fn Selection.grow<T: Owned>(edit self, tree: Tree<T>, preference: Preference) -> NodeId? {
+  spec whole = tree.span(tree.root())
+  spec was_inside = whole.contains(old @span)
+
   claim never panics
   claim terminates
-  claim (result is not none) == is_larger(tree.span(tree.root()), old @span)
-  claim if result is some(grown) {
-    @span == tree.span(grown)
-      and is_larger(@span, old @span)
-      and @earlier == old @earlier + [old @span]
+  claim (result is none) == (old @span).contains(whole)
+  claim if result is not none {
+    is_larger(@span, old @span) and @earlier == old @earlier + [old @span]
   } else {
     self == old self
+  }
+
+  claim if result is some(grown) and was_inside { @span == tree.span(grown) }
+  claim if result is some(grown) and not was_inside {
+    grown == tree.root() and is_smallest_around_both(@span, old @span, whole)
   }
 
   claim if result is some(grown) {
     skips_no_level(tree.nodes, grown, old @span, preference.boundary)
   }
 
-  claim if result is some(grown) and (old @span).is_empty() {
+  claim if result is some(grown) and was_inside and (old @span).is_empty() {
     grows_from_cursor(tree.nodes, grown, old @span, preference)
   }
 
@@ -107,8 +113,8 @@ pub fn Selection.grow<T: Owned>(edit self, tree: Tree<T>, preference: Preference
     }
   }
 
-  // It stays inside the root, so it can keep growing until it's the root's span.
-  claim if result is not none { tree.span(tree.root()).contains(@span) }
+  // One that's inside the root stays there, so it ends at exactly the root's span.
+  claim if was_inside { whole.contains(@span) }
 
   // Searching from the root at each step would make a walk cost the square of the tree's depth.
   node = try if @node_in(tree) is some(selected) {

@@ -8,6 +8,12 @@ spec fn is_larger(span: Span, than: Span) -> Bool {
     and span.end - span.start > than.end - than.start
 }
 
+spec fn is_smallest_around_both(span: Span, a: Span, b: Span) -> Bool {
+  span.contains(a) and span.contains(b) and every other: Span {
+    if other.contains(a) and other.contains(b) { other.contains(span) }
+  }
+}
+
 // Whether `node` is within every node that's larger than the range and is around its text, or for
 // a cursor, around the character that it points at.
 spec fn skips_no_level(nodes: [Node], node: NodeId, range: Span, side: Side) -> Bool {

@@ -1,6 +1,6 @@
 // A slow, plain version of the package, which scans a list of rows and calls none of its queries.
 
-import spantree { Builder, EmptyNodes, Gap, NodeId, Preference, Side, Tree }
+import spantree { Builder, EmptyNodes, Gap, NodeId, Preference, Side, Span, Tree }
 
 // Any list of these draws a tree that nests. An `open` followed by a `close` is an empty node.
 pub type Stroke = open | close | character
@@ -134,6 +134,18 @@ pub fn next_larger(rows: [Row], start: Int, end: Int, preference: Preference) ->
 
   found = try node_at(rows, start, Preference { ..preference, empty: :skip })
   larger.last_where(row => leads_to(rows, row, found))
+}
+
+// Returns the node that a selection grows by, and what's selected then.
+pub fn grow(rows: [Row], selected: Span, preference: Preference) -> (Row, Span)? {
+  if next_larger(rows, selected.start, selected.end, preference) is some(row) {
+    return (row, Span { start: row.start, end: row.end })
+  }
+
+  var start = selected.start, end = selected.end
+  while start > rows[0].start { start -= 1 }
+  while end < rows[0].end { end += 1 }
+  if selected == Span { start, end } { none } else { (rows[0], Span { start, end }) }
 }
 
 fn leads_to(rows: [Row], ancestor: Row, row: Row) -> Bool {

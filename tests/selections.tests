@@ -92,23 +92,25 @@ test "growth stops once the selection contains the root" {
 // Grows as far as the model does, and then shrinks all the way back.
 fn expect_round_trip(rows: [Row], tree: Tree<Int>, start: Span, preference: Preference) {
   var selection = Selection.new(start), trail = List<Span>()
-  while model.next_larger(rows, selection.span.start, selection.span.end, preference) is some(row) {
+  while model.grow(rows, selection.span, preference) is some((row, span)) {
     trail.push(selection.span)
     expect selection.grow(tree, preference).map(grown => rows[tree.value(grown)]) == row
-    expect selection.span == Span.between(row.start, row.end)
+    expect selection.span == span
   }
 
   whole = tree.span(tree.root())
   expect selection.grow(tree, preference) is none
-  expect selection.span == if whole.contains(start) { whole } else { start }
+  expect selection.span == Span.between(min(start.start, whole.start), max(start.end, whole.end))
   for span in reverse trail { expect selection.shrink() and selection.span == span }
   expect not selection.shrink() and selection.span == start
 }
 
 fn expect_round_trips(rows: [Row], preference: Preference) {
   tree = model.tree_of(rows)
-  for start in -1..=rows[0].end + 1 {
-    for end in start..=rows[0].end + 1 {
+  for start in -2..=rows[0].end + 2 {
+    for end in start..=rows[0].end + 2 {
+      expect tree.next_larger(Span { start, end }, preference).map(found => rows[tree.value(found)])
+        == model.next_larger(rows, start, end, preference)
       expect_round_trip(rows, tree, Span { start, end }, preference)
     }
   }
@@ -159,8 +161,9 @@ test "a selection grows by the tree that it's given, whichever it grew in before
     (rows, tree, before) = (versions[at], trees[at], selection.span)
     match command {
       :grow(preference) => {
-        expect selection.grow(tree, preference).map(grown => rows[tree.value(grown)])
-          == model.next_larger(rows, before.start, before.end, preference)
+        grown = selection.grow(tree, preference)
+        expect grown.map(it => (rows[tree.value(it)], selection.span))
+          == model.grow(rows, before, preference)
       }
       :shrink => _ = selection.shrink()
     }
