@@ -1,10 +1,6 @@
 # Notes
 
 ## Open questions
-- Should a selection that reaches outside the root grow? SPEC.md says that growing "always" gives a
-  larger range until the root is reached, but no node contains this one, so it stays as it is. That
-  happens if a parser leaves the blank space at a file's ends out of the root. It could instead grow
-  to the range that spans both it and the root, which is no node's.
 - Should a range that only meets the root at an end snap to anything? With a root at 10..20, 20..25
   counts as a cursor at 20, and can snap to the whole root, though 21..25 gives none. It could give
   none too, as it has none of the root's text.
@@ -32,8 +28,9 @@
 3. At a boundary between nodes, the stated preference alone decides. Their sizes, their depths and
    the order that they were given in never do.
 4. Snapping a range never cuts a sibling in two, and never leaves out one that the range reaches.
-5. Growing a selection always gives a strictly larger range until the root is reached, and skips no
-   level on the way.
+5. Wherever a selection starts, each growth gives a strictly larger range that contains the one
+   before, until the selection contains the whole root. It skips no level on the way, and one that's
+   inside the root grows to exactly a node's span.
 6. Shrinking retraces the same steps, back to the very range that I started from.
 
 ## Other rules
@@ -42,7 +39,7 @@
 - Only one fault of a tree is reported. Of two overlapping siblings, the earlier in the text is first.
 - A range that's exactly a node's span, or part of a leaf, snaps to that node. One that's all in a
   gap snaps to the child that the gap preference names, or else to the parent.
-- Snapping ignores the part of a range that's outside the root, but such a range doesn't grow.
+- Snapping ignores the part of a range that's outside the root.
 - Nodes that share a span are one step of growth, which returns the deepest of them. But a cursor
   that points past the root's edge grows to the root itself, unless the gap preference names a
   child.

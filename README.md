@@ -68,9 +68,14 @@ offsets of each node at fault. A path is the child indexes that lead to a node i
 | `tree.snap(range, preference)` | The whole siblings that a range reaches, and their span. |
 | `tree.covered_by(range, preference)` | Just those of them that are wholly inside the range. |
 | `tree.next_larger(range, preference)` | The smallest node that contains the range and is larger. For a cursor, the preferences choose the way. |
-| `selection.grow(tree, preference)` | That node, which it selects, or none if the selection is the root's span or reaches outside it. |
+| `selection.grow(tree, preference)` | That node, which it selects, or the root from outside it. None once the selection contains the root. |
 | `selection.shrink()` | Whether there was a growth to undo. |
 | `tree.value(node)`, `span`, `path`, `parent`, `children` | What's known of a node. |
+
+`grow` and `next_larger` differ for a range that's partly or wholly outside the root. No node
+contains it, so `next_larger` gives none. But unless it contains the root already, `grow` selects
+the smallest range that contains them both, and returns the root. With a root at 10..20, 5..12 grows
+to 5..20, so read what's selected from `selection.span` and not from the node.
 
 A `NodeId` only means something to the tree that it came from. In another it names some other node,
 or panics. So drop your ids when you parse the text again.
@@ -121,10 +126,13 @@ doesn't run out, and that a `NodeId` is used with its own tree.
   cursor snaps to the node at it. A range with text in it never spills out of a node that it was
   in, and never loses or cuts a leaf that it had some of.
 - `covered_by` gives exactly those of snap's siblings that are wholly inside the range.
-- A selection inside the root grows to a strictly larger range, until it's the root's span. Neither
-  `grow` nor `next_larger` skips a larger node around the selected text, or around the character
-  that a cursor points at. A cursor grows to the first larger node on the way up from the node at
-  it, with empty nodes skipped.
+- Wherever a selection starts, it grows to a strictly larger range that contains the one before,
+  until it contains the root, and then it stays as it is. Inside the root, it grows to exactly the
+  span of the node that's returned. Otherwise it grows to the smallest range around itself and the
+  root, and `next_larger` gives none.
+- Neither `grow` nor `next_larger` skips a larger node around the selected text, or around the
+  character that a cursor points at. A cursor in the root grows to the first larger node on the way
+  up from the node at it, with empty nodes skipped.
 - Each shrink goes back to the range before the latest growth that's not yet undone.
 - `Span`'s methods mean what their comments say.
 

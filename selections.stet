@@ -62,7 +62,7 @@ pub type Selection {
   pub readonly span: Span,
   earlier: List<Span>,
 
-  // The node that each of those ranges grew to.
+  // The node that the growth from each of those ranges returned.
   grown_to: List<NodeId> = [],
 }
   claim @grown_to.size == @earlier.size
@@ -75,7 +75,9 @@ pub fn Selection.new(span: Span) -> Selection {
   Selection { span, earlier: [] }
 }
 
-// Grows to the next larger node and returns it. If there's none, nothing changes.
+// Grows to the next larger node and returns it. A selection that's partly or wholly outside the
+// root grows to the smallest range that contains them both, and the result is the root. Once the
+// selection contains the root's whole span, nothing changes and the result is none.
 pub fn Selection.grow<T: Owned>(edit self, tree: Tree<T>, preference: Preference) -> NodeId? {
   spec whole = tree.span(tree.root())
   spec was_inside = whole.contains(old @span)
@@ -116,8 +118,19 @@ pub fn Selection.grow<T: Owned>(edit self, tree: Tree<T>, preference: Preference
   // One that's inside the root stays there, so it ends at exactly the root's span.
   claim if was_inside { whole.contains(@span) }
 
-  // Searching from the root at each step would make a walk cost the square of the tree's depth.
-  node = try if @node_in(tree) is some(selected) {
+  // No node contains a selection that the root doesn't, so going straight to the root skips none.
+  prove every other: NodeId {
+    if tree.has(other) { whole.contains(tree.span(other)) }
+  } by {
+    if tree.has(other) { root_contains(tree.nodes, other) }
+  }
+
+  if @span.contains(tree.span(tree.root())) { return none }
+
+  node = try if not tree.span(tree.root()).contains(@span) {
+    tree.root()
+  } else if @node_in(tree) is some(selected) {
+    // Searching from the root at each step would make a walk cost the square of the tree's depth.
     tree.climb(selected, @span)
   } else {
     tree.next_larger(@span, preference)
@@ -125,7 +138,8 @@ pub fn Selection.grow<T: Owned>(edit self, tree: Tree<T>, preference: Preference
 
   @earlier.push(@span)
   @grown_to.push(node)
-  @span = tree.span(node)
+  added = tree.span(node)
+  @span = Span { start: min(@span.start, added.start), end: max(@span.end, added.end) }
   node
 }
 
