@@ -1,21 +1,30 @@
-import spantree { Gap, Preference, Siblings, Span }
+import spantree { EmptyNodes, Gap, Preference, Siblings, Span, Tree }
 import ./model { Row, Stroke }
-import ./samples { call }
+import ./samples { call, node, sentence, tree_of }
 
 const plain = Preference { boundary: :right, gap: :parent, empty: :skip }
 
-fn describe(found: Siblings?) -> Text {
+fn describe(tree: Tree<Text>, found: Siblings?) -> Text {
   siblings = found else return "nothing"
-  tree = call()
   "{siblings.nodes.map(node => copy tree.value(node)).join(" ")} at {siblings.span}"
 }
 
-fn snapped(start: Int, end: Int, preference: Preference = plain) -> Text {
-  describe(call().snap(Span.between(start, end), preference))
+fn snapped(
+  start: Int,
+  end: Int,
+  preference: Preference = plain,
+  tree: Tree<Text> = call(),
+) -> Text {
+  describe(tree, tree.snap(Span.between(start, end), preference))
 }
 
-fn covered(start: Int, end: Int) -> Text {
-  describe(call().covered_by(Span.between(start, end), plain))
+fn covered(
+  start: Int,
+  end: Int,
+  preference: Preference = plain,
+  tree: Tree<Text> = call(),
+) -> Text {
+  describe(tree, tree.covered_by(Span.between(start, end), preference))
 }
 
 test "a rough range widens to whole siblings, and loses the gaps at its ends" {
@@ -48,10 +57,48 @@ test "what's outside the root is ignored" {
   expect snapped(17, 99) == "nothing"
 }
 
-test "a range that only meets the root at an end is a cursor there" {
-  expect snapped(-5, 0) == "max at 0..3"
-  expect snapped(16, 99) == "call at 0..16"
-  expect snapped(16, 99, Preference { ..plain, boundary: :left }) == "arguments at 3..16"
+test "a range that only meets the root at an end is outside the tree" {
+  preference = each(model.every_preference())
+  for (start, end) in [(20, 25), (21, 25), (5, 10)] {
+    expect snapped(start, end, preference, sentence()) == "nothing"
+    expect covered(start, end, preference, sentence()) == "nothing"
+  }
+
+  expect snapped(-5, 0, preference) == "nothing"
+  expect snapped(16, 99, preference) == "nothing"
+}
+
+test "a range with any of the root's text is in the tree" {
+  preference = each(model.every_preference())
+  expect snapped(19, 25, preference, sentence()) == "last at 16..20"
+  expect covered(15, 25, preference, sentence()) == "last at 16..20"
+}
+
+test "a cursor at either end of the root is in the tree" {
+  right = Preference { boundary: :right, gap: :parent, empty: each(EmptyNodes.all) }
+  left = Preference { ..right, boundary: :left }
+  expect snapped(20, 20, left, sentence()) == "last at 16..20"
+  expect snapped(20, 20, right, sentence()) == "sentence at 10..20"
+  expect snapped(10, 10, left, sentence()) == "sentence at 10..20"
+  expect snapped(10, 10, right, sentence()) == "first at 10..14"
+}
+
+test "a range outside the tree doesn't reach an empty node at the root's end" {
+  children = [node("first", 10, 14), node("last", 16, 20), node("missing", 20, 20)]
+  tree = tree_of(node("sentence", 10, 20, children))
+  preference = each(model.every_preference())
+  expect snapped(20, 25, preference, tree) == "nothing"
+  expect covered(20, 25, preference, tree) == "nothing"
+  expect snapped(20, 20, Preference { ..preference, empty: :include }, tree) == "missing at 20..20"
+}
+
+test "an empty root is reached by a range across it or a cursor at it, and not from one side" {
+  tree = tree_of(node("blank", 10, 10))
+  preference = each(model.every_preference())
+  expect snapped(10, 15, preference, tree) == "nothing"
+  expect snapped(5, 10, preference, tree) == "nothing"
+  expect snapped(5, 15, preference, tree) == "blank at 10..10"
+  expect snapped(10, 10, preference, tree) == "blank at 10..10"
 }
 
 test "a range covers only the siblings that are wholly inside it" {
