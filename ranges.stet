@@ -15,11 +15,16 @@ pub fn Tree.snap(self, range: Span, preference: Preference) -> Siblings? {
 
   claim never panics
   claim terminates
-  claim (result is not none) == (range.start <= whole.end and whole.start <= range.end)
+  claim (result is none) == is_outside(range, whole)
   claim if result is some(found) { are_whole_siblings(@nodes, found) }
   claim if result is some(found) {
     range.intersection(whole) is some(inside)
       and is_snapped(@nodes, found.nodes, inside, preference)
+  }
+
+  // Selecting other text never selects any of this tree's.
+  claim if result is some(found) and not range.is_empty() and not found.span.is_empty() {
+    share_text(range, whole)
   }
 
   // It never spills out of a node that the range was in.
@@ -108,7 +113,7 @@ pub fn Tree.covered_by(self, range: Span, preference: Preference) -> Siblings? {
     }
   }
 
-  claim if not range.touches(@span(@root())) { result is none }
+  claim if is_outside(range, @span(@root())) { result is none }
 
   // A range that's in one node covers the text of each child of that node that's wholly inside it.
   claim every node: NodeId {

@@ -2,6 +2,15 @@
 
 part of spantree
 
+// Of the ranges that only meet the root at an end, just a cursor is in the tree.
+spec fn is_outside(range: Span, root: Span) -> Bool {
+  if range.start == range.end {
+    range.start < root.start or range.start > root.end
+  } else {
+    range.end <= root.start or range.start >= root.end
+  }
+}
+
 spec fn is_deepest_around(nodes: [Node], node: NodeId, range: Span) -> Bool {
   is_around(nodes, node, range.start, range.end) and every other: NodeId {
     if is_around(nodes, other, range.start, range.end) { is_within(nodes, node, other) }

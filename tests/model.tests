@@ -105,6 +105,10 @@ pub fn node_at(rows: [Row], offset: Int, preference: Preference) -> Row? {
 }
 
 pub fn snap(rows: [Row], rough_start: Int, rough_end: Int, preference: Preference) -> List<Row> {
+  if rough_start < rough_end and (rough_end <= rows[0].start or rough_start >= rows[0].end) {
+    return []
+  }
+
   (start, end) = (max(rough_start, rows[0].start), min(rough_end, rows[0].end))
   if start > end { return [] }
   if start == end {

@@ -118,8 +118,8 @@ fn extent(rows: [Row]) -> Span? {
 
 fn expect_model_ranges(rows: [Row], preference: Preference) {
   tree = model.tree_of(rows)
-  for start in -1..=rows[0].end + 1 {
-    for end in start..=rows[0].end + 1 {
+  for start in -2..=rows[0].end + 2 {
+    for end in start..=rows[0].end + 2 {
       range = Span { start, end }
       reached = model.snap(rows, start, end, preference)
       whole = reached.filter(row => start <= row.start and row.end <= end)
