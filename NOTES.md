@@ -1,9 +1,6 @@
 # Notes
 
 ## Open questions
-- Should a range that only meets the root at an end snap to anything? With a root at 10..20, 20..25
-  counts as a cursor at 20, and can snap to the whole root, though 21..25 gives none. It could give
-  none too, as it has none of the root's text.
 - Should `covered_by` look inside a sibling that the range cuts? It stays at snap's level, so
   `x(a+b` in `max(a+b)` covers nothing, while `(a+b` covers the sum. Looking inside could find nodes
   that aren't siblings of each other.
@@ -32,6 +29,7 @@
    before, until the selection contains the whole root. It skips no level on the way, and one that's
    inside the root grows to exactly a node's span.
 6. Shrinking retraces the same steps, back to the very range that I started from.
+7. A range that's outside the tree never snaps to or covers a node.
 
 ## Other rules
 - An empty node strictly inside a sibling overlaps it. One at a sibling's edge doesn't, and nor do
@@ -39,7 +37,8 @@
 - Only one fault of a tree is reported. Of two overlapping siblings, the earlier in the text is first.
 - A range that's exactly a node's span, or part of a leaf, snaps to that node. One that's all in a
   gap snaps to the child that the gap preference names, or else to the parent.
-- Snapping ignores the part of a range that's outside the root.
+- Snapping ignores the part of a range that's outside the root. So a range across an empty root
+  snaps as the cursor there does.
 - Nodes that share a span are one step of growth, which returns the deepest of them. But a cursor
   that points past the root's edge grows to the root itself, unless the gap preference names a
   child.

@@ -43,8 +43,8 @@ fn main() {
 demo/main.stet is a longer example, with a node left by error recovery.
 
 ## Bringing a tree
-Offsets are Ints in any unit, and a span doesn't include its end. Give the root the whole text's
-span, since nothing is found outside it. Children can come in any order.
+Offsets are Ints in any unit, and a span doesn't include its end. The root needn't span the whole
+text, but no node is found outside it. Children can come in any order.
 
 `Tree.of` reads nodes that hold their children, and doesn't look for cycles. For an arena, or rows
 that name their parents, use a Builder:
@@ -71,6 +71,10 @@ offsets of each node at fault. A path is the child indexes that lead to a node i
 | `selection.grow(tree, preference)` | That node, which it selects, or the root from outside it. None once the selection contains the root. |
 | `selection.shrink()` | Whether there was a growth to undo. |
 | `tree.value(node)`, `span`, `path`, `parent`, `children` | What's known of a node. |
+
+A range is outside the tree if it ends at or before the root's start, or starts at or after its end.
+It reaches no node, not even an empty one at that end, so `snap` and `covered_by` give none. The one
+exception is a cursor at either end of the root, which is inside.
 
 `grow` and `next_larger` differ for a range that's partly or wholly outside the root. No node
 contains it, so `next_larger` gives none. But unless it contains the root already, `grow` selects
@@ -120,12 +124,13 @@ doesn't run out, and that a `NodeId` is used with its own tree.
   preferences gives, at a boundary, in a gap and among empty nodes, and no other node fits that
   table. Unless an included empty node wins, it's at or below every node that has the character on
   the preferred side.
-- `snap` answers exactly when the range touches the root, with whole siblings in order. They're
-  just the children that the range reaches in the deepest node around it. If the range is that
-  node's span, the answer is that node. If it reaches no child, the gap preference decides, and a
-  cursor snaps to the node at it. A range with text in it never spills out of a node that it was
-  in, and never loses or cuts a leaf that it had some of.
-- `covered_by` gives exactly those of snap's siblings that are wholly inside the range.
+- `snap` gives none exactly when the range is outside the tree, and otherwise whole siblings in
+  order. They're just the children that its part in the root reaches, in the deepest node around
+  that. If it's that node's span, the answer is that node. If it reaches no child, the gap
+  preference decides, and a cursor snaps to the node at it. A range with text in it never spills out
+  of a node that it was in, and never loses or cuts a leaf that it had some of.
+- `covered_by` gives exactly those of snap's siblings that are wholly inside the range, and none
+  outside the tree.
 - Wherever a selection starts, it grows to a strictly larger range that contains the one before,
   until it contains the root, and then it stays as it is. Inside the root, it grows to exactly the
   span of the node that's returned. Otherwise it grows to the smallest range around itself and the

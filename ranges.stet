@@ -8,8 +8,8 @@ pub data Siblings { nodes: List<NodeId>, span: Span }
 // Widens a range to the whole of each sibling that it reaches, and trims the gaps at its ends.
 // These are children of the deepest node around the range, or else that node itself, if the range
 // is exactly its span or it's a leaf. In a gap, the gap preference decides, and a cursor snaps to
-// the node at it. Any part that's outside the root is ignored, so a range that only meets the root
-// at an end is a cursor there. The result is none if it doesn't touch the root.
+// the node at it. Any part that's outside the root is ignored. The result is none if the range
+// doesn't touch the root, or only meets it at an end and isn't a cursor.
 pub fn Tree.snap(self, range: Span, preference: Preference) -> Siblings? {
   spec whole = @span(@root())
 
@@ -66,6 +66,9 @@ pub fn Tree.snap(self, range: Span, preference: Preference) -> Siblings? {
   } by {
     if @has(other) { root_contains(@nodes, other) }
   }
+
+  // Cutting such a range down to the root could leave a cursor that the user never placed.
+  if not range.is_empty() and not range.overlaps(@span(@root())) { return none }
 
   inside = try range.intersection(@span(@root()))
   if inside.is_empty() { return @siblings([try @node_at(inside.start, preference)]) }
