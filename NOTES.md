@@ -1,29 +1,12 @@
 # Notes
 
-## Open questions
-- Should `covered_by` look inside a sibling that the range cuts? It stays at snap's level, so
-  `x(a+b` in `max(a+b)` covers nothing, while `(a+b` covers the sum. Looking inside could find nodes
-  that aren't siblings of each other.
-- Should an id from another tree be caught? Today it can quietly name the wrong node, as after a
-  file is parsed again. To catch it, each tree would need a stamp, such as a version number from the
-  caller.
-- Should `Tree.of` defend itself against an arena that isn't a tree? A cycle uses up memory, and
-  a node that's listed twice is copied twice, which doubles the work at each such level. It could
-  take a limit on the number of nodes.
-- What should shrinking do to a selection that was never grown? SPEC.md only says that it retraces
-  the steps, so it does nothing and returns false. It doesn't guess at a child.
-- Is it an error to list children out of source order? Some parsers do, as in `a if b else c`, and
-  such a tree has only one meaning, so it's accepted.
-- Which is the leftmost of several empty siblings at one offset? Their spans can't say, so the order
-  that they were given in is taken as their order in the text, and the boundary preference then
-  picks an end. It's the one place where that order has a bearing on rule 3.
-
 ## Rules that must always hold
 1. A tree is accepted exactly when its nodes nest: no span runs backwards, every child is inside its
    parent, and no siblings overlap. Overlapping siblings are rejected with both paths.
 2. The node at a cursor is the deepest one there.
 3. At a boundary between nodes, the stated preference alone decides. Their sizes, their depths and
-   the order that they were given in never do.
+   the order that they were given in never do. But among empty siblings at one offset, the order
+   given is their order in the text, and the preference picks an end of it.
 4. Snapping a range never cuts a sibling in two, and never leaves out one that the range reaches.
 5. Wherever a selection starts, each growth gives a strictly larger range that contains the one
    before, until the selection contains the whole root. It skips no level on the way, and one that's
@@ -33,7 +16,7 @@
 
 ## Other rules
 - An empty node strictly inside a sibling overlaps it. One at a sibling's edge doesn't, and nor do
-  two at one offset, which keep the order that they were given in.
+  two at one offset.
 - Only one fault of a tree is reported. Of two overlapping siblings, the earlier in the text is first.
 - A range that's exactly a node's span, or part of a leaf, snaps to that node. One that's all in a
   gap snaps to the child that the gap preference names, or else to the parent.

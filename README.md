@@ -46,7 +46,8 @@ demo/main.stet is a longer example, with a node left by error recovery.
 Offsets are Ints in any unit, and a span doesn't include its end. The root needn't span the whole
 text, but no node is found outside it. Children can come in any order.
 
-`Tree.of` reads nodes that hold their children, and doesn't look for cycles. For an arena, or rows
+`Tree.of` reads nodes that hold their children. It has to be given a tree, and takes no limit on
+nodes: a cycle uses up memory, and a node that's listed twice is copied twice. For an arena, or rows
 that name their parents, use a Builder:
 
 ```stet
@@ -66,10 +67,10 @@ offsets of each node at fault. A path is the child indexes that lead to a node i
 |-|-|
 | `tree.node_at(offset, preference)` | The deepest node at a cursor. |
 | `tree.snap(range, preference)` | The whole siblings that a range reaches, and their span. |
-| `tree.covered_by(range, preference)` | Just those of them that are wholly inside the range. |
+| `tree.covered_by(range, preference)` | Just those of them that are wholly inside the range. It doesn't look inside one that the range cuts. |
 | `tree.next_larger(range, preference)` | The smallest node that contains the range and is larger. For a cursor, the preferences choose the way. |
 | `selection.grow(tree, preference)` | That node, which it selects, or the root from outside it. None once the selection contains the root. |
-| `selection.shrink()` | Whether there was a growth to undo. |
+| `selection.shrink()` | Whether there was a growth to undo. If there wasn't, it does nothing. |
 | `tree.value(node)`, `span`, `path`, `parent`, `children` | What's known of a node. |
 
 A range is outside the tree if it ends at or before the root's start, or starts at or after its end.
@@ -81,8 +82,8 @@ contains it, so `next_larger` gives none. But unless it contains the root alread
 the smallest range that contains them both, and returns the root. With a root at 10..20, 5..12 grows
 to 5..20, so read what's selected from `selection.span` and not from the node.
 
-A `NodeId` only means something to the tree that it came from. In another it names some other node,
-or panics. So drop your ids when you parse the text again.
+A `NodeId` only means something to the tree that it came from. Trees have no stamp, so in another it
+names some other node, or panics. Drop your ids when you parse the text again.
 
 A query does a few binary searches at each level, and steps through the siblings that it returns
 and any empty ones beside it. Among a million siblings, that's about a microsecond. There's no
