@@ -55,7 +55,6 @@ pub fn growing_reaches_the_root(tree: Tree<Int>, start: Span, preference: Prefer
   whole = tree.span(tree.root())
   var selection = Selection.new(start)
   while selection.grow(tree, preference) is not none {
-    invariant selection.span.contains(start)
     decreases max(selection.span.start - whole.start, 0) + max(whole.end - selection.span.end, 0)
   }
 

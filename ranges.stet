@@ -155,6 +155,7 @@ fn Tree.deepest_around(self, range: Span) -> NodeId {
 
   var node = @root()
   while @child_holding(node, range.start, :right) is some(child) and @span(child).contains(range) {
+    // The search only goes down from the root, through nodes that are around the range.
     invariant is_around(@nodes, node, range.start, range.end) and is_within(@nodes, node, @root())
 
     // No child that the search passed by is around the range.
