@@ -125,15 +125,15 @@ pub fn Selection.grow<T: Owned>(edit self, tree: Tree<T>, preference: Preference
     if tree.has(other) { root_contains(tree.nodes, other) }
   }
 
-  if @span.contains(tree.span(tree.root())) { return none }
-
-  node = try if not tree.span(tree.root()).contains(@span) {
-    tree.root()
-  } else if @node_in(tree) is some(selected) {
-    // Searching from the root at each step would make a walk cost the square of the tree's depth.
+  // Searching from the root at each step would make a walk cost the square of the tree's depth.
+  node = try if @node_in(tree) is some(selected) {
     tree.climb(selected, @span)
-  } else {
+  } else if tree.span(tree.root()).contains(@span) {
     tree.next_larger(@span, preference)
+  } else if @span.contains(tree.span(tree.root())) {
+    none
+  } else {
+    tree.root()
   }
 
   @earlier.push(@span)
