@@ -1,8 +1,9 @@
 # Notes
 
 ## Rules that must always hold
-1. A tree is accepted exactly when its nodes nest: no span runs backwards, every child is inside its
-   parent, and no siblings overlap. Overlapping siblings are rejected with both paths.
+1. Unless I ask for it to be fitted, a tree is accepted exactly when its nodes nest: no span runs
+   backwards, every child is inside its parent, and no siblings overlap. Overlapping siblings are
+   rejected with both paths.
 2. The node at a cursor is the deepest one there.
 3. At a boundary between nodes, the stated preference alone decides. Their sizes, their depths and
    the order that they were given in never do. But among empty siblings at one offset, the order
@@ -13,6 +14,11 @@
    inside the root grows to exactly a node's span.
 6. Shrinking retraces the same steps, back to the very range that I started from.
 7. A range that's outside the tree never snaps to or covers a node.
+8. Fitting takes any offsets, and always gives a tree that nests, with every node and no others,
+   each with the value, parent and path that it was given.
+9. A tree that already nests comes back from fitting unchanged, and no change goes unreported.
+10. A sound node never loses text: if neither it nor any ancestor ran backwards, reached outside its
+    parent or overlapped a sibling, its fitted span contains its given span.
 
 ## Other rules
 - An empty node strictly inside a sibling overlaps it. One at a sibling's edge doesn't, and nor do
