@@ -142,17 +142,25 @@ pub fn Builder.add(edit self, parent: NodeId, take value: T, start: Int, end: In
 
   claim if succeeds { identical(@values, old @values + [value]) }
 
-  given_index = @nodes[parent.index].children.size
   if start > end or not @nodes[parent.index].span.contains(Span { start, end }) {
+    given_index = @nodes[parent.index].children.size
     refused = Offender { path: path_to(@nodes, parent) + [given_index], start, end }
     if start > end { fail :backwards(refused) }
     fail :outside_parent(refused, offender(@nodes, parent))
   }
 
-  @nodes.push(Node { span: Span { start, end }, parent, given_index, path: proof_only(path) })
   @values.push(value)
-  child = NodeId { index: @nodes.size - 1 }
-  @nodes[parent.index].children.push(child)
+  add_child(edit @nodes, parent, Span { start, end })
+}
+
+fn add_child(edit nodes: List<Node>, parent: NodeId, span: Span) -> NodeId {
+  require parent.index < nodes.size
+
+  given_index = nodes[parent.index].children.size
+  spec path = nodes[parent.index].path + [given_index]
+  nodes.push(Node { span, parent, given_index, path: proof_only(path) })
+  child = NodeId { index: nodes.size - 1 }
+  nodes[parent.index].children.push(child)
   child
 }
 
