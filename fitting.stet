@@ -1,0 +1,106 @@
+// Takes in a tree with any offsets, and moves its spans until they nest. README.md has the rule.
+
+part of spantree
+
+pub data Fitted<T: Owned> { tree: Tree<T> }
+
+// Collects a tree one node at a time, as a Builder does, but fits its spans and refuses none.
+pub type FittingBuilder<T: Owned> { nodes: List<Node>, values: List<T> }
+
+// Starts a tree with its root.
+pub fn FittingBuilder.new(take value: T, start: Int, end: Int) -> FittingBuilder<T> {
+  root = Node { span: forwards(start, end), parent: none, given_index: 0, path: proof_only([]) }
+  FittingBuilder { nodes: [root], values: [value] }
+}
+
+pub fn FittingBuilder.root(self) -> NodeId { NodeId { index: 0 } }
+
+// Adds a child to `parent`, and returns an id that also works in the fitted tree.
+pub fn FittingBuilder.add(
+  edit self,
+  parent: NodeId,
+  take value: T,
+  start: Int,
+  end: Int,
+) -> NodeId {
+  require parent.index < @nodes.size
+
+  @values.push(value)
+  add_child(edit @nodes, parent, forwards(start, end))
+}
+
+pub fn FittingBuilder.finish(take self) -> Fitted<T> {
+  spans = fitted_spans(@nodes)
+  var nodes = take @nodes
+  for at in 0..nodes.size { nodes[at].span = spans[at] }
+
+  // This sorts the children again, since those that were left empty at one offset go in the order
+  // given, and not in the one that they were separated in.
+  builder = Builder { nodes, values: take @values }
+  tree = builder.finish() catch _ { panic("fitted siblings never overlap") }
+  Fitted { tree }
+}
+
+// A node that runs backwards becomes empty at its start.
+fn forwards(start: Int, end: Int) -> Span { Span { start, end: max(start, end) } }
+
+// Returns a span for each node, such that they all nest.
+fn fitted_spans(nodes: [Node]) -> List<Span> {
+  reaches = reaches_of(nodes)
+  var spans = nodes.map(node => node.span)
+  spans[0] = around(spans[0], reaches[0])
+  for at, node in nodes {
+    var children = separated(nodes, node.children, spans[at])
+    widen(edit children, reaches, spans[at])
+    for child in children { spans[child.id.index] = child.span }
+  }
+
+  spans
+}
+
+// A node's reach is the smallest range around those of its descendants that aren't empty.
+fn reaches_of(nodes: [Node]) -> List<Span?> {
+  var reaches = List<Span?>.filled(nodes.size, none)
+  for at, node in reverse nodes {
+    text: Span? = if node.span.is_empty() { reaches[at] } else { around(node.span, reaches[at]) }
+    if text is some(span) and node.parent is some(parent) {
+      reaches[parent.index] = around(span, reaches[parent.index])
+    }
+  }
+
+  reaches
+}
+
+// Brings siblings inside their parent's span, and returns them in order. Where two share some text,
+// the earlier keeps it.
+fn separated(nodes: [Node], siblings: [NodeId], room: Span) -> List<Sibling> {
+  var sorted =
+    siblings.map(id => Sibling { id, span: brought_inside(look_up(nodes, id).span, room) })
+  sorted.sort_by(it => (it.span.start, it.span.end))
+  for at in 1..sorted.size {
+    (taken, span) = (sorted[at - 1].span.end, sorted[at].span)
+    sorted[at].span = Span { start: max(span.start, taken), end: max(span.end, taken) }
+  }
+
+  sorted
+}
+
+// Widens each sibling in turn towards its reach, as far as its neighbors and its parent allow.
+fn widen(edit siblings: [Sibling], reaches: [Span?], room: Span) {
+  for at in 0..siblings.size {
+    start = if at > 0 { siblings[at - 1].span.end } else { room.start }
+    end = if at + 1 < siblings.size { siblings[at + 1].span.start } else { room.end }
+    wanted = around(siblings[at].span, look_up(reaches, siblings[at].id))
+    siblings[at].span = brought_inside(wanted, Span { start, end })
+  }
+}
+
+// Returns the smallest span around both.
+fn around(span: Span, other: Span?) -> Span {
+  more = other else return span
+  Span { start: min(span.start, more.start), end: max(span.end, more.end) }
+}
+
+fn brought_inside(span: Span, room: Span) -> Span {
+  Span { start: span.start.clamp(room.start, room.end), end: span.end.clamp(room.start, room.end) }
+}

@@ -1,0 +1,113 @@
+import spantree { Fitted, FittingBuilder, NodeId, Offender, Preference, Selection, Span, Tree }
+import ./samples { Syntax, node, tree_of }
+
+const left = Preference { boundary: :left, gap: :parent, empty: :include }
+const right = Preference { ..left, boundary: :right }
+
+// A node whose value is the offsets that it was given.
+fn at(start: Int, end: Int, take children: List<Syntax> = []) -> Syntax {
+  node("{start}..{end}", start, end, children)
+}
+
+fn add_children(edit builder: FittingBuilder<Text>, parent: NodeId, syntax: Syntax) {
+  for child in syntax.children {
+    id = builder.add(parent, child.name, child.start, child.end)
+    add_children(edit builder, id, child)
+  }
+}
+
+fn fit_by_builder(root: Syntax) -> Fitted<Text> {
+  var builder = FittingBuilder<Text>.new(root.name, root.start, root.end)
+  add_children(edit builder, builder.root(), root)
+  builder.finish()
+}
+
+// Reads a tree back, with its children in the order given.
+fn syntax_of(tree: Tree<Text>, id: NodeId) -> Syntax {
+  children = tree.children(id).sorted_by(child => tree.path(child))
+  at(tree.span(id).start, tree.span(id).end, children.map(child => syntax_of(tree, child)))
+}
+
+// The fitted spans are given again too, and then mustn't move.
+fn expect_fit(given: Syntax, expected: Syntax) {
+  for root in [given, expected] {
+    tree = fit_by_builder(root).tree
+    expect syntax_of(tree, tree.root()) == expected
+  }
+}
+
+test "a function widens to take in its decorator" {
+  given = at(0, 30, [at(0, 8), at(16, 30, [at(25, 30), at(10, 15)])])
+  expect_fit(given, at(0, 30, [at(0, 8), at(10, 30, [at(25, 30), at(10, 15)])]))
+
+  tree = fit_by_builder(given).tree
+  expect tree.node_at(12, right) is some(found) and tree.path(found) == [1, 1]
+
+  var selection = Selection.new(Span.at(12)), steps = List<Text>()
+  while selection.grow(tree, right) is not none { steps.push("{selection.span}") }
+  expect steps == ["10..15", "10..30", "0..30"]
+
+  expect tree_of(given) fails :outside_parent(
+    Offender { path: [1, 1], start: 10, end: 15 },
+    Offender { path: [1], start: 16, end: 30 },
+  )
+}
+
+test "a descendant widens every node above it, through an empty one" {
+  given = at(10, 20, [at(12, 18, [at(15, 15, [at(4, 25)])])])
+  expect_fit(given, at(4, 25, [at(4, 25, [at(4, 25, [at(4, 25)])])]))
+}
+
+test "the earlier sibling keeps shared text, and those left empty go in the order given" {
+  given = at(0, 20, [at(8, 14, [at(8, 12)]), at(0, 10), at(2, 5, [at(3, 4)]), at(0, 10)])
+  expected = at(0, 20, [at(10, 14, [at(10, 12)]), at(0, 10), at(10, 10, [at(10, 10)]), at(10, 10)])
+  expect_fit(given, expected)
+
+  tree = fit_by_builder(given).tree
+  expect tree.children(tree.root()).map(child => tree.path(child)[0]) == [1, 2, 3, 0]
+  expect tree.node_at(10, left) is some(first) and tree.path(first) == [2, 0]
+  expect tree.node_at(10, right) is some(last) and tree.path(last) == [3]
+}
+
+test "widening stops at the previous sibling" {
+  given = at(0, 20, [at(0, 6), at(10, 14, [at(4, 8), at(1, 3)])])
+  expect_fit(given, at(0, 20, [at(0, 6), at(6, 14, [at(6, 8), at(6, 6)])]))
+}
+
+test "the earlier sibling widens first" {
+  given = at(0, 20, [at(0, 5, [at(3, 12)]), at(15, 20, [at(8, 17)])])
+  expect_fit(given, at(0, 20, [at(0, 12, [at(3, 12)]), at(12, 20, [at(12, 17)])]))
+}
+
+test "an empty sibling stops widening like any other" {
+  given = at(0, 20, [at(0, 5, [at(3, 12)]), at(15, 20, [at(8, 17)]), at(7, 7)])
+  expect_fit(given, at(0, 20, [at(0, 7, [at(3, 7)]), at(8, 20, [at(8, 17)]), at(7, 7)]))
+}
+
+test "backwards and empty nodes are moved, and widen nothing" {
+  given = at(10, 20, [at(10, 14), at(16, 14), at(-1, -1), at(12, 12)])
+  expect_fit(given, at(10, 20, [at(10, 14), at(16, 16), at(10, 10), at(14, 14)]))
+  expect_fit(at(9, 3), at(9, 9))
+}
+
+test "a tree that nests is unchanged" {
+  given = at(0, 8, [at(5, 7), at(2, 2), at(0, 2), at(2, 2)])
+  expect_fit(given, given)
+}
+
+test "the root widens to the least and greatest offsets" {
+  (least, greatest) = (Int.min_value(), Int.max_value())
+  expect_fit(at(0, 1, [at(least, greatest)]), at(least, greatest, [at(least, greatest)]))
+}
+
+test "a fitting builder's ids work in the fitted tree" {
+  var builder = FittingBuilder<Text>.new("file", 0, 30)
+  function = builder.add(builder.root(), "function", 16, 30)
+  header = builder.add(builder.root(), "header", 0, 8)
+  decorator = builder.add(function, "decorator", 10, 15)
+  tree = builder.finish().tree
+
+  expect tree.value(function) == "function" and tree.span(function) == Span.between(10, 30)
+  expect tree.children(tree.root()) == [header, function]
+  expect tree.parent(decorator) == function and tree.path(decorator) == [0, 0]
+}
