@@ -2,15 +2,19 @@
 
 part of spantree
 
-pub data Fitted<T: Owned> { tree: Tree<T> }
+// The report has each node whose span isn't the one that it was given, in the order of their paths.
+pub data Fitted<T: Owned> { tree: Tree<T>, report: List<SpanChange> }
 
 // Collects a tree one node at a time, as a Builder does, but fits its spans and refuses none.
-pub type FittingBuilder<T: Owned> { nodes: List<Node>, values: List<T> }
+pub type FittingBuilder<T: Owned> { nodes: List<Node>, values: List<T>, given: List<Offsets> }
+
+// A node's ends as the caller gave them. Unlike a Span's, they may run backwards.
+data Offsets { start: Int, end: Int }
 
 // Starts a tree with its root.
 pub fn FittingBuilder.new(take value: T, start: Int, end: Int) -> FittingBuilder<T> {
   root = Node { span: forwards(start, end), parent: none, given_index: 0, path: proof_only([]) }
-  FittingBuilder { nodes: [root], values: [value] }
+  FittingBuilder { nodes: [root], values: [value], given: [Offsets { start, end }] }
 }
 
 pub fn FittingBuilder.root(self) -> NodeId { NodeId { index: 0 } }
@@ -26,11 +30,13 @@ pub fn FittingBuilder.add(
   require parent.index < @nodes.size
 
   @values.push(value)
+  @given.push(Offsets { start, end })
   add_child(edit @nodes, parent, forwards(start, end))
 }
 
 pub fn FittingBuilder.finish(take self) -> Fitted<T> {
   spans = fitted_spans(@nodes)
+  report = changes(@nodes, @given, spans)
   var nodes = take @nodes
   for at in 0..nodes.size { nodes[at].span = spans[at] }
 
@@ -38,7 +44,7 @@ pub fn FittingBuilder.finish(take self) -> Fitted<T> {
   // given, and not in the one that they were separated in.
   builder = Builder { nodes, values: take @values }
   tree = builder.finish() catch _ { panic("fitted siblings never overlap") }
-  Fitted { tree }
+  Fitted { tree, report }
 }
 
 // A node that runs backwards becomes empty at its start.

@@ -29,16 +29,23 @@ fn syntax_of(tree: Tree<Text>, id: NodeId) -> Syntax {
 }
 
 // The fitted spans are given again too, and then mustn't move.
-fn expect_fit(given: Syntax, expected: Syntax) {
-  for root in [given, expected] {
-    tree = fit_by_builder(root).tree
-    expect syntax_of(tree, tree.root()) == expected
+fn expect_fit(given: Syntax, expected: Syntax, changed: [List<Int>]) {
+  expect_result(fit_by_builder(given), expected, changed)
+  expect_result(fit_by_builder(expected), expected, changed: [])
+}
+
+fn expect_result(fitted: Fitted<Text>, expected: Syntax, changed: [List<Int>]) {
+  Fitted { tree, report } = fitted
+  expect syntax_of(tree, tree.root()) == expected
+  expect report.map(change => tree.path(change.node)) == changed
+  for change in report {
+    expect "{change.given_start}..{change.given_end}" == tree.value(change.node)
   }
 }
 
 test "a function widens to take in its decorator" {
   given = at(0, 30, [at(0, 8), at(16, 30, [at(25, 30), at(10, 15)])])
-  expect_fit(given, at(0, 30, [at(0, 8), at(10, 30, [at(25, 30), at(10, 15)])]))
+  expect_fit(given, at(0, 30, [at(0, 8), at(10, 30, [at(25, 30), at(10, 15)])]), changed: [[1]])
 
   tree = fit_by_builder(given).tree
   expect tree.node_at(12, right) is some(found) and tree.path(found) == [1, 1]
@@ -55,13 +62,13 @@ test "a function widens to take in its decorator" {
 
 test "a descendant widens every node above it, through an empty one" {
   given = at(10, 20, [at(12, 18, [at(15, 15, [at(4, 25)])])])
-  expect_fit(given, at(4, 25, [at(4, 25, [at(4, 25, [at(4, 25)])])]))
+  expect_fit(given, at(4, 25, [at(4, 25, [at(4, 25, [at(4, 25)])])]), changed: [[], [0], [0, 0]])
 }
 
 test "the earlier sibling keeps shared text, and those left empty go in the order given" {
   given = at(0, 20, [at(8, 14, [at(8, 12)]), at(0, 10), at(2, 5, [at(3, 4)]), at(0, 10)])
   expected = at(0, 20, [at(10, 14, [at(10, 12)]), at(0, 10), at(10, 10, [at(10, 10)]), at(10, 10)])
-  expect_fit(given, expected)
+  expect_fit(given, expected, changed: [[0], [0, 0], [2], [2, 0], [3]])
 
   tree = fit_by_builder(given).tree
   expect tree.children(tree.root()).map(child => tree.path(child)[0]) == [1, 2, 3, 0]
@@ -71,33 +78,39 @@ test "the earlier sibling keeps shared text, and those left empty go in the orde
 
 test "widening stops at the previous sibling" {
   given = at(0, 20, [at(0, 6), at(10, 14, [at(4, 8), at(1, 3)])])
-  expect_fit(given, at(0, 20, [at(0, 6), at(6, 14, [at(6, 8), at(6, 6)])]))
+  expected = at(0, 20, [at(0, 6), at(6, 14, [at(6, 8), at(6, 6)])])
+  expect_fit(given, expected, changed: [[1], [1, 0], [1, 1]])
 }
 
 test "the earlier sibling widens first" {
   given = at(0, 20, [at(0, 5, [at(3, 12)]), at(15, 20, [at(8, 17)])])
-  expect_fit(given, at(0, 20, [at(0, 12, [at(3, 12)]), at(12, 20, [at(12, 17)])]))
+  expected = at(0, 20, [at(0, 12, [at(3, 12)]), at(12, 20, [at(12, 17)])])
+  expect_fit(given, expected, changed: [[0], [1], [1, 0]])
 }
 
 test "an empty sibling stops widening like any other" {
   given = at(0, 20, [at(0, 5, [at(3, 12)]), at(15, 20, [at(8, 17)]), at(7, 7)])
-  expect_fit(given, at(0, 20, [at(0, 7, [at(3, 7)]), at(8, 20, [at(8, 17)]), at(7, 7)]))
+  expected = at(0, 20, [at(0, 7, [at(3, 7)]), at(8, 20, [at(8, 17)]), at(7, 7)])
+  expect_fit(given, expected, changed: [[0], [0, 0], [1]])
 }
 
 test "backwards and empty nodes are moved, and widen nothing" {
   given = at(10, 20, [at(10, 14), at(16, 14), at(-1, -1), at(12, 12)])
-  expect_fit(given, at(10, 20, [at(10, 14), at(16, 16), at(10, 10), at(14, 14)]))
-  expect_fit(at(9, 3), at(9, 9))
+  expected = at(10, 20, [at(10, 14), at(16, 16), at(10, 10), at(14, 14)])
+  expect_fit(given, expected, changed: [[1], [2], [3]])
+  expect_fit(at(9, 3), at(9, 9), changed: [[]])
 }
 
 test "a tree that nests is unchanged" {
   given = at(0, 8, [at(5, 7), at(2, 2), at(0, 2), at(2, 2)])
-  expect_fit(given, given)
+  expect_fit(given, given, changed: [])
 }
 
 test "the root widens to the least and greatest offsets" {
   (least, greatest) = (Int.min_value(), Int.max_value())
-  expect_fit(at(0, 1, [at(least, greatest)]), at(least, greatest, [at(least, greatest)]))
+  expect_fit(at(0, 1, [at(least, greatest)]), at(least, greatest, [at(least, greatest)]), changed: [
+    [],
+  ])
 }
 
 test "a fitting builder's ids work in the fitted tree" {
