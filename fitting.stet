@@ -5,6 +5,30 @@ part of spantree
 // The report has each node whose span isn't the one that it was given, in the order of their paths.
 pub data Fitted<T: Owned> { tree: Tree<T>, report: List<SpanChange> }
 
+// Reads a tree as `Tree.of` does, but fits its spans and refuses none. For a tree that's stored
+// another way, use a FittingBuilder.
+//
+// A node mustn't be its own descendant, or this goes on until memory runs out.
+pub fn Tree.fit<T: Owned, Source>(
+  root: Source,
+  span_of: fn(Source) -> (Int, Int),
+  children_of: fn(Source) -> [Source],
+  value_of: fn(Source) -> T,
+) -> Fitted<T> {
+  (root_start, root_end) = span_of(root)
+  var builder = FittingBuilder<T>.new(value_of(root), root_start, root_end)
+  var pending: List<(NodeId, [Source])> = [(builder.root(), children_of(root))]
+  while pending.pop() is some((parent, children)) {
+    for child in children {
+      (start, end) = span_of(child)
+      node = builder.add(parent, value_of(child), start, end)
+      pending.push((node, children_of(child)))
+    }
+  }
+
+  builder.finish()
+}
+
 // Collects a tree one node at a time, as a Builder does, but fits its spans and refuses none.
 pub type FittingBuilder<T: Owned> { nodes: List<Node>, values: List<T>, given: List<Offsets> }
 

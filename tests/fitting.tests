@@ -1,5 +1,5 @@
 import spantree { Fitted, FittingBuilder, NodeId, Offender, Preference, Selection, Span, Tree }
-import ./samples { Syntax, node, tree_of }
+import ./samples { Syntax, fit, node, tree_of }
 
 const left = Preference { boundary: :left, gap: :parent, empty: :include }
 const right = Preference { ..left, boundary: :right }
@@ -28,8 +28,10 @@ fn syntax_of(tree: Tree<Text>, id: NodeId) -> Syntax {
   at(tree.span(id).start, tree.span(id).end, children.map(child => syntax_of(tree, child)))
 }
 
-// The fitted spans are given again too, and then mustn't move.
+// Tries both ways of bringing a tree. The fitted spans are given again too, and then mustn't move.
 fn expect_fit(given: Syntax, expected: Syntax, changed: [List<Int>]) {
+  expect_result(fit(given), expected, changed)
+  expect_result(fit(expected), expected, changed: [])
   expect_result(fit_by_builder(given), expected, changed)
   expect_result(fit_by_builder(expected), expected, changed: [])
 }
@@ -47,7 +49,7 @@ test "a function widens to take in its decorator" {
   given = at(0, 30, [at(0, 8), at(16, 30, [at(25, 30), at(10, 15)])])
   expect_fit(given, at(0, 30, [at(0, 8), at(10, 30, [at(25, 30), at(10, 15)])]), changed: [[1]])
 
-  tree = fit_by_builder(given).tree
+  tree = each(fit(given), fit_by_builder(given)).tree
   expect tree.node_at(12, right) is some(found) and tree.path(found) == [1, 1]
 
   var selection = Selection.new(Span.at(12)), steps = List<Text>()
@@ -70,7 +72,7 @@ test "the earlier sibling keeps shared text, and those left empty go in the orde
   expected = at(0, 20, [at(10, 14, [at(10, 12)]), at(0, 10), at(10, 10, [at(10, 10)]), at(10, 10)])
   expect_fit(given, expected, changed: [[0], [0, 0], [2], [2, 0], [3]])
 
-  tree = fit_by_builder(given).tree
+  tree = each(fit(given), fit_by_builder(given)).tree
   expect tree.children(tree.root()).map(child => tree.path(child)[0]) == [1, 2, 3, 0]
   expect tree.node_at(10, left) is some(first) and tree.path(first) == [2, 0]
   expect tree.node_at(10, right) is some(last) and tree.path(last) == [3]

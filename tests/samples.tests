@@ -1,6 +1,6 @@
 // Trees that several test files use.
 
-import spantree { Tree }
+import spantree { Fitted, Tree }
 
 pub data Syntax { name: Text, start: Int, end: Int, children: List<Syntax> }
 
@@ -10,6 +10,10 @@ pub fn node(name: Str, start: Int, end: Int, take children: List<Syntax> = []) -
 
 pub fn tree_of(root: Syntax) -> Tree<Text> {
   Tree<Text>.of(root, it => (it.start, it.end), it => it.children, it => it.name)
+}
+
+pub fn fit(root: Syntax) -> Fitted<Text> {
+  Tree<Text>.fit(root, it => (it.start, it.end), it => it.children, it => it.name)
 }
 
 // A call whose second argument is missing. Its brackets, commas and spaces are gaps.
