@@ -31,12 +31,22 @@ pub fn Tree.fit<T: Owned, Source>(
 
 // Collects a tree one node at a time, as a Builder does, but fits its spans and refuses none.
 pub type FittingBuilder<T: Owned> { nodes: List<Node>, values: List<T>, given: List<Offsets> }
+  claim forms_a_tree(@nodes)
+  claim every node in @nodes { are_in_given_order(@nodes, node.children) }
+  claim has_true_paths(@nodes)
+  claim @values.size == @nodes.size
+  claim @given.size == @nodes.size
+  claim every at, node in @nodes { node.span == forwards(@given[at].start, @given[at].end) }
 
 // A node's ends as the caller gave them. Unlike a Span's, they may run backwards.
 data Offsets { start: Int, end: Int }
 
 // Starts a tree with its root.
 pub fn FittingBuilder.new(take value: T, start: Int, end: Int) -> FittingBuilder<T> {
+  claim never panics
+  claim terminates
+  claim result.given == [Offsets { start, end }] and identical(result.values, [value])
+
   root = Node { span: forwards(start, end), parent: none, given_index: 0, path: proof_only([]) }
   FittingBuilder { nodes: [root], values: [value], given: [Offsets { start, end }] }
 }
@@ -53,16 +63,41 @@ pub fn FittingBuilder.add(
 ) -> NodeId {
   require parent.index < @nodes.size
 
+  spec path = old @nodes[parent.index].path + [old @nodes[parent.index].children.size]
+
+  claim never panics
+  claim terminates
+  claim result.index == old @nodes.size and @nodes.size == result.index + 1
+  claim has_same_shape(@nodes[..result.index], old @nodes)
+  claim @given == old @given + [Offsets { start, end }]
+  claim identical(@values, old @values + [value])
+
+  // It comes after the children that its parent already has.
+  claim @nodes[result.index].parent == parent and @nodes[result.index].path == path
+  claim @nodes[parent.index].children == old @nodes[parent.index].children + [result]
+  claim @nodes[result.index].children.size == 0
+  claim every at, node in old @nodes { at == parent.index or @nodes[at].children == node.children }
+
   @values.push(value)
   @given.push(Offsets { start, end })
   add_child(edit @nodes, parent, forwards(start, end))
 }
 
 pub fn FittingBuilder.finish(take self) -> Fitted<T> {
+  claim never panics
+  claim has_same_links(result.tree.nodes, old @nodes) and identical(result.tree.values, old @values)
+
   spans = fitted_spans(@nodes)
   report = changes(@nodes, @given, spans)
   var nodes = take @nodes
-  for at in 0..nodes.size { nodes[at].span = spans[at] }
+  for at in 0..nodes.size {
+    invariant nodes.size == old @nodes.size
+    invariant every i, node in old @nodes {
+      identical(nodes[i], if i < at { Node { ..node, span: spans[i] } } else { node })
+    }
+
+    nodes[at].span = spans[at]
+  }
 
   // This sorts the children again, since those that were left empty at one offset go in the order
   // given, and not in the one that they were separated in.
@@ -76,13 +111,26 @@ fn forwards(start: Int, end: Int) -> Span { Span { start, end: max(start, end) }
 
 // Returns a span for each node, such that they all nest.
 fn fitted_spans(nodes: [Node]) -> List<Span> {
+  proved require forms_a_tree(nodes)
+
+  claim nest_below(nodes, result, nodes.size)
+
   reaches = reaches_of(nodes)
   var spans = nodes.map(node => node.span)
   spans[0] = around(spans[0], reaches[0])
   for at, node in nodes {
+    invariant nest_below(nodes, spans, at)
+
     var children = separated(nodes, node.children, spans[at])
     widen(edit children, reaches, spans[at])
-    for child in children { spans[child.id.index] = child.span }
+    spec before = spans
+    for done, child in children {
+      invariant spans.size == before.size
+      invariant every i in 0..done { spans[children[i].id.index] == children[i].span }
+      invariant every i, other in nodes { other.parent?.index == at or spans[i] == before[i] }
+
+      spans[child.id.index] = child.span
+    }
   }
 
   spans
@@ -90,6 +138,10 @@ fn fitted_spans(nodes: [Node]) -> List<Span> {
 
 // A node's reach is the smallest range around those of its descendants that aren't empty.
 fn reaches_of(nodes: [Node]) -> List<Span?> {
+  proved require forms_a_tree(nodes)
+
+  claim result.size == nodes.size
+
   var reaches = List<Span?>.filled(nodes.size, none)
   for at, node in reverse nodes {
     text: Span? = if node.span.is_empty() { reaches[at] } else { around(node.span, reaches[at]) }
@@ -104,10 +156,19 @@ fn reaches_of(nodes: [Node]) -> List<Span?> {
 // Brings siblings inside their parent's span, and returns them in order. Where two share some text,
 // the earlier keeps it.
 fn separated(nodes: [Node], siblings: [NodeId], room: Span) -> List<Sibling> {
+  proved require has_no_repeats(siblings), every id in siblings { id.index < nodes.size }
+
+  claim lists_each_once(result, siblings)
+  claim are_inside(result, room) and are_in_a_row(result)
+
   var sorted =
     siblings.map(id => Sibling { id, span: brought_inside(look_up(nodes, id).span, room) })
   sorted.sort_by(it => (it.span.start, it.span.end))
+  spec inside = sorted
   for at in 1..sorted.size {
+    invariant has_same_ids(sorted, inside) and are_inside(sorted, room)
+    invariant are_in_a_row(sorted.first_items(at))
+
     (taken, span) = (sorted[at - 1].span.end, sorted[at].span)
     sorted[at].span = Span { start: max(span.start, taken), end: max(span.end, taken) }
   }
@@ -117,7 +178,16 @@ fn separated(nodes: [Node], siblings: [NodeId], room: Span) -> List<Sibling> {
 
 // Widens each sibling in turn towards its reach, as far as its neighbors and its parent allow.
 fn widen(edit siblings: [Sibling], reaches: [Span?], room: Span) {
+  proved require are_inside(siblings, room), are_in_a_row(siblings)
+  proved require every sibling in siblings { sibling.id.index < reaches.size }
+
+  claim has_same_ids(siblings, old siblings)
+  claim are_inside(siblings, room) and are_in_a_row(siblings)
+
   for at in 0..siblings.size {
+    invariant has_same_ids(siblings, old siblings)
+    invariant are_inside(siblings, room) and are_in_a_row(siblings)
+
     start = if at > 0 { siblings[at - 1].span.end } else { room.start }
     end = if at + 1 < siblings.size { siblings[at + 1].span.start } else { room.end }
     wanted = around(siblings[at].span, look_up(reaches, siblings[at].id))

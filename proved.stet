@@ -1,6 +1,6 @@
 // Laws about several calls. This file is only here for its proofs, and users can't import it.
 
-import ./spantree { Builder, NodeId, Preference, Selection, Span, Tree }
+import ./spantree { Builder, Fitted, FittingBuilder, NodeId, Preference, Selection, Span, Tree }
 
 // A node that's added to the root is read back from the finished tree just as it was given.
 pub fn keeps_what_was_added(take builder: Builder<Int>, value: Int, span: Span) -> Bool {
@@ -17,6 +17,26 @@ pub fn keeps_what_was_added(take builder: Builder<Int>, value: Int, span: Span) 
     and tree.parent(parent) is none
     and tree.children(parent).has(node)
     and tree.path(node).size == 1
+}
+
+// Whatever its offsets, a node that's added to the root is there in the fitted tree.
+pub fn fitting_keeps_what_was_added(
+  take builder: FittingBuilder<Int>,
+  value: Int,
+  start: Int,
+  end: Int,
+) -> Bool {
+  claim never panics
+  claim result
+
+  var growing = builder
+  parent = growing.root()
+  node = growing.add(parent, value, start, end)
+  tree = growing.finish().tree
+  tree.value(node) == value
+    and parent == tree.root()
+    and tree.parent(node) == parent
+    and tree.span(parent).contains(tree.span(node))
 }
 
 // What a range covers is inside both the range and what it snaps to.
@@ -92,4 +112,9 @@ pub data Syntax { kind: Text, start: Int, end: Int, children: List<Syntax> }
 // functions.
 pub fn read_syntax(root: Syntax) -> Tree<Text> {
   Tree<Text>.of(root, it => (it.start, it.end), it => it.children, it => it.kind)
+}
+
+// The same for Tree.fit.
+pub fn fit_syntax(root: Syntax) -> Fitted<Text> {
+  Tree<Text>.fit(root, it => (it.start, it.end), it => it.children, it => it.kind)
 }

@@ -4,7 +4,9 @@
 part of spantree
 
 // The links form one tree, in which every node lies inside its parent.
-spec fn is_linked(nodes: [Node]) -> Bool {
+spec fn is_linked(nodes: [Node]) -> Bool { forms_a_tree(nodes) and parents_contain_children(nodes) }
+
+spec fn forms_a_tree(nodes: [Node]) -> Bool {
   nodes.size > 0
     and nodes[0].parent is none
     and parents_hold_children(nodes)
@@ -15,8 +17,15 @@ spec fn parents_hold_children(nodes: [Node]) -> Bool {
   every at in 1..nodes.size {
     nodes[at].parent is some(parent)
       and parent.index < at
-      and nodes[parent.index].span.contains(nodes[at].span)
       and any child in nodes[parent.index].children { child.index == at }
+  }
+}
+
+spec fn parents_contain_children(nodes: [Node]) -> Bool {
+  every at in 1..nodes.size {
+    nodes[at].parent is some(parent)
+      and parent.index < at
+      and nodes[parent.index].span.contains(nodes[at].span)
   }
 }
 
