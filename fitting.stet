@@ -35,8 +35,7 @@ pub type FittingBuilder<T: Owned> { nodes: List<Node>, values: List<T>, given: L
   claim every node in @nodes { are_in_given_order(@nodes, node.children) }
   claim has_true_paths(@nodes)
   claim @values.size == @nodes.size
-  claim @given.size == @nodes.size
-  claim every at, node in @nodes { node.span == forwards(@given[at].start, @given[at].end) }
+  claim are_made_forwards(@nodes, @given)
 
 // A node's ends as the caller gave them. Unlike a Span's, they may run backwards.
 data Offsets { start: Int, end: Int }
@@ -84,8 +83,12 @@ pub fn FittingBuilder.add(
 }
 
 pub fn FittingBuilder.finish(take self) -> Fitted<T> {
+  spec given = old @given
+
   claim never panics
   claim has_same_links(result.tree.nodes, old @nodes) and identical(result.tree.values, old @values)
+  claim is_unchanged_if_it_nested(result.tree.nodes, given)
+  claim sound_nodes_keep_text(result.tree.nodes, given)
 
   spans = fitted_spans(@nodes)
   report = changes(@nodes, @given, spans)
@@ -103,6 +106,12 @@ pub fn FittingBuilder.finish(take self) -> Fitted<T> {
   // given, and not in the one that they were separated in.
   builder = Builder { nodes, values: take @values }
   tree = builder.finish() catch _ { panic("fitted siblings never overlap") }
+  prove every at, node in tree.nodes {
+    if is_sound(tree.nodes, given, at) { keeps_text(node.span, given[at]) }
+  } by {
+    sound_node_has_room(old @nodes, tree.nodes, given, spans, at)
+  }
+
   Fitted { tree, report }
 }
 
@@ -113,13 +122,23 @@ fn forwards(start: Int, end: Int) -> Span { Span { start, end: max(start, end) }
 fn fitted_spans(nodes: [Node]) -> List<Span> {
   proved require forms_a_tree(nodes)
 
+  spec nests = parents_contain_children(nodes) and not has_overlapping_siblings(nodes)
+
   claim nest_below(nodes, result, nodes.size)
+  claim result[0].contains(nodes[0].span) and keep_text_below(nodes, result, nodes.size)
+  claim if nests {
+    every at, node in nodes { result[at] == node.span }
+  }
 
   reaches = reaches_of(nodes)
   var spans = nodes.map(node => node.span)
   spans[0] = around(spans[0], reaches[0])
   for at, node in nodes {
     invariant nest_below(nodes, spans, at)
+    invariant spans[0].contains(nodes[0].span) and keep_text_below(nodes, spans, at)
+    invariant if nests {
+      every i, other in nodes { spans[i] == other.span }
+    }
 
     var children = separated(nodes, node.children, spans[at])
     widen(edit children, reaches, spans[at])
@@ -141,9 +160,17 @@ fn reaches_of(nodes: [Node]) -> List<Span?> {
   proved require forms_a_tree(nodes)
 
   claim result.size == nodes.size
+  claim if parents_contain_children(nodes) {
+    every at, node in nodes { has_nothing_to_reach(node.span, result[at]) }
+  }
 
   var reaches = List<Span?>.filled(nodes.size, none)
   for at, node in reverse nodes {
+    invariant reaches.size == nodes.size
+    invariant if parents_contain_children(nodes) {
+      every i, other in nodes { has_nothing_to_reach(other.span, reaches[i]) }
+    }
+
     text: Span? = if node.span.is_empty() { reaches[at] } else { around(node.span, reaches[at]) }
     if text is some(span) and node.parent is some(parent) {
       reaches[parent.index] = around(span, reaches[parent.index])
@@ -160,6 +187,9 @@ fn separated(nodes: [Node], siblings: [NodeId], room: Span) -> List<Sibling> {
 
   claim lists_each_once(result, siblings)
   claim are_inside(result, room) and are_in_a_row(result)
+  claim every sibling in result {
+    if has_room(nodes, sibling.id, siblings, room) { sibling.span == nodes[sibling.id.index].span }
+  }
 
   var sorted =
     siblings.map(id => Sibling { id, span: brought_inside(look_up(nodes, id).span, room) })
@@ -168,6 +198,12 @@ fn separated(nodes: [Node], siblings: [NodeId], room: Span) -> List<Sibling> {
   for at in 1..sorted.size {
     invariant has_same_ids(sorted, inside) and are_inside(sorted, room)
     invariant are_in_a_row(sorted.first_items(at))
+    invariant every i in at..sorted.size { sorted[i] == inside[i] }
+    invariant every i, sibling in inside {
+      if has_room(nodes, sibling.id, siblings, room) {
+        sorted[i] == sibling and (i < at or sorted[at - 1].span.end <= sibling.span.start)
+      }
+    }
 
     (taken, span) = (sorted[at - 1].span.end, sorted[at].span)
     sorted[at].span = Span { start: max(span.start, taken), end: max(span.end, taken) }
@@ -183,10 +219,18 @@ fn widen(edit siblings: [Sibling], reaches: [Span?], room: Span) {
 
   claim has_same_ids(siblings, old siblings)
   claim are_inside(siblings, room) and are_in_a_row(siblings)
+  claim every at, was in old siblings {
+    siblings[at].span.contains(was.span)
+      and around(was.span, reaches[was.id.index]).contains(siblings[at].span)
+  }
 
   for at in 0..siblings.size {
     invariant has_same_ids(siblings, old siblings)
     invariant are_inside(siblings, room) and are_in_a_row(siblings)
+    invariant every i, was in old siblings {
+      siblings[i].span.contains(was.span)
+        and around(was.span, reaches[was.id.index]).contains(siblings[i].span)
+    }
 
     start = if at > 0 { siblings[at - 1].span.end } else { room.start }
     end = if at + 1 < siblings.size { siblings[at + 1].span.start } else { room.end }
