@@ -86,9 +86,16 @@ pub fn FittingBuilder.finish(take self) -> Fitted<T> {
   spec given = old @given
 
   claim never panics
+  claim terminates
   claim has_same_links(result.tree.nodes, old @nodes) and identical(result.tree.values, old @values)
   claim is_unchanged_if_it_nested(result.tree.nodes, given)
   claim sound_nodes_keep_text(result.tree.nodes, given)
+  claim reports_changes(
+    result.report,
+    result.tree.nodes,
+    given,
+    result.tree.nodes.map(node => node.span),
+  )
 
   spans = fitted_spans(@nodes)
   report = changes(@nodes, @given, spans)

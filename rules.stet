@@ -118,7 +118,7 @@ spec fn are_paths_of_siblings(a: [Int], b: [Int]) -> Bool {
 
 // Two nodes never have the same path, so a path can't send its reader to the wrong one.
 proof fn paths_differ(nodes: [Node], a: NodeId, b: NodeId) {
-  require is_linked(nodes), has_true_paths(nodes), a.index < nodes.size, b.index < nodes.size
+  require forms_a_tree(nodes), has_true_paths(nodes), a.index < nodes.size, b.index < nodes.size
   decreases a.index
 
   claim if a != b { nodes[a.index].path != nodes[b.index].path }
