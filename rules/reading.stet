@@ -68,7 +68,7 @@ spec fn is_true_fault<Source>(
   }
 }
 
-// The rest is for the proof of Tree.of's loops.
+// The rest is for the proof of the loops in Tree.of and Tree.fit.
 
 // These are the caller's children of the node, and `done` of them have been added to it.
 spec fn is_being_read<Source>(
