@@ -62,6 +62,49 @@ _ = builder.finish() catch e {
 A `NestingError` is `backwards`, `outside_parent` or `overlapping_siblings`, and has the path and
 offsets of each node at fault. A path is the child indexes that lead to a node in your own tree.
 
+## Fitting a tree whose spans don't nest
+A real parser's spans often don't nest. `Tree.fit` takes the same arguments as `Tree.of`, and a
+`FittingBuilder` has the same calls as a `Builder`, but they take any offsets and refuse none. They
+give a `Fitted`, which has an ordinary `tree` and a `report`. Only spans change.
+
+```stet
+// The decorator lies before its function.
+parsed = Syntax { kind: "file", start: 0, end: 30, children: [
+  Syntax { kind: "import", start: 0, end: 8 },
+  Syntax { kind: "function", start: 16, end: 30, children: [
+    Syntax { kind: "body", start: 25, end: 30 },
+    Syntax { kind: "decorator", start: 10, end: 15 },
+  ] },
+] }
+
+fitted = Tree<Text>.fit(parsed, it => (it.start, it.end), it => it.children, it => it.kind)
+tree = fitted.tree
+for change in fitted.report {
+  Console.print("{tree.value(change.node)} {tree.path(change.node)}")  // function [1]
+  Console.print("was {change.given_start}..{change.given_end}")  // was 16..30
+  Console.print("is {tree.span(change.node)}")  // is 10..30
+}
+```
+
+The report has one `SpanChange` for each node whose start or end changed, with the offsets as they
+were given, even if they ran backwards. It's in the order of the nodes' paths.
+
+A node that runs backwards first becomes empty at its start. A node's *reach* is the smallest range
+around the given spans of all its descendants, leaving out the empty and backwards ones. A node with
+no reach never widens. The root widens to take in its reach. Then, from the root down, each node's
+children go through three steps:
+1. **Bring inside.** A start or end that's outside the parent moves to the parent's nearer end.
+2. **Separate.** They're ordered by start, then by end, and then as given. In that order, a start or
+   end that's before the previous child's end moves to that end.
+3. **Widen.** In the same order, each widens to take in as much of its reach as it can. It stops at
+   the parent's edge, the previous child's new end or the next child's start, even an empty child's.
+
+Nodes that are left empty at one offset go in the order given, as in any tree.
+
+**A node can lose its text, and its descendants' with it.** Offsets can't tell which of two
+overlapping siblings is right, so the earlier one keeps what they share, and the later may be left
+empty. Read the report if that matters to you.
+
 ## Asking
 | Call | What it gives |
 |-|-|
@@ -120,6 +163,17 @@ doesn't run out, and that a `NodeId` is used with its own tree.
   those paths in it. That's proved for a type and functions like those in the first example, and
   says nothing of functions that have effects.
 
+**Fitting**
+- Whatever the offsets, fitting gives a tree that nests. It has every node that was given and no
+  others, each with its value, parent and path, and the ids from `FittingBuilder.add` name them.
+- A tree that already nests keeps every span.
+- The report has exactly the nodes whose spans changed, each once, with the offsets that were given,
+  in the order of their paths.
+- A node's fitted span contains its given span, unless it or an ancestor ran backwards, reached
+  outside its parent or overlapped a sibling that has text.
+- Those are proved for a FittingBuilder, and for `Tree.fit` on the same terms as for `Tree.of`.
+  Exactly where a changed span ends up is only tested.
+
 **Asking**
 - `node_at` finds a node exactly when the offset is in the root. It's the one that the table of
   preferences gives, at a boundary, in a gap and among empty nodes, and no other node fits that
@@ -143,27 +197,30 @@ doesn't run out, and that a `NodeId` is used with its own tree.
 - `Span`'s methods mean what their comments say.
 
 **Panics and loops**
-- Building, the queries, `grow` and `shrink` never panic, and nor does reading a node that
+- Building, fitting, the queries, `grow` and `shrink` never panic, and nor does reading a node that
   `node_at`, `snap`, `covered_by` or `next_larger` returned. The functions that you give `Tree.of`
-  still can.
-- All of those calls end, apart from `Tree.of`, which may not if your nodes form a cycle.
+  or `Tree.fit` still can.
+- All of those calls end, apart from `Tree.of` and `Tree.fit`, which may not if your nodes form a
+  cycle.
 
-`stet add` reports 2 unproved guards and 6 loops that may not terminate, because it counts them
-without using the claims. The claims rule out all but the two cases above: an id from another tree,
-and a cycle given to `Tree.of`.
+`stet add` reports 1 call of `panic`, 9 unproved guards and 9 loops that may not terminate, because
+it counts them without using the claims. The claims rule out all but the two cases above: an id from
+another tree, and a cycle given to `Tree.of` or `Tree.fit`.
 
 Those guards and loops also stop the release of a program that says `must not panic` or
 `must terminate`. Write `claim never panics` and `claim terminates` on your own functions instead.
 
 ## What's only tested
-- That `Tree.of` ends on a real tree.
+- That `Tree.of` and `Tree.fit` end on a real tree.
+- That fitted spans are exactly those that the reach and the three steps give.
 - The wording of an error, and how a Span prints.
 - That snapping a snapped range doesn't move it.
-- Trees that are a million nodes wide or deep, and that growing to the root of one is quick. No
-  limit on time or memory is proved.
+- Trees that are a million nodes wide or deep, and that fitting one, or growing to its root, is
+  quick. No limit on time or memory is proved.
 
 The claims could share a mistake with the code, so every query is also compared with a plain model,
-on all small trees and on generated ones. So is `Tree.of`, on sound trees and on broken ones.
+on all small trees and on generated ones. So are `Tree.of` and both ways of fitting, on sound trees
+and on broken ones.
 
 ## What's checked at run time
 - A Span's start is no greater than its end. `Span.between` takes its ends in either order.
