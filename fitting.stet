@@ -143,7 +143,7 @@ pub fn FittingBuilder.finish(take self) -> Fitted<T> {
   prove every at, node in tree.nodes {
     if is_sound(tree.nodes, given, at) { keeps_text(node.span, given[at]) }
   } by {
-    sound_node_has_room(old @nodes, tree.nodes, given, spans, at)
+    sound_node_keeps_text(old @nodes, tree.nodes, given, spans, at)
   }
 
   Fitted { tree, report }
@@ -170,15 +170,11 @@ fn fitted_spans(nodes: [Node]) -> List<Span> {
   for at, node in nodes {
     invariant nest_below(nodes, spans, at)
     invariant spans[0].contains(nodes[0].span) and keep_text_below(nodes, spans, at)
-    invariant if nests {
-      every i, other in nodes { spans[i] == other.span }
-    }
 
     var children = separated(nodes, node.children, spans[at])
     widen(edit children, reaches, spans[at])
     spec before = spans
     for done, child in children {
-      invariant spans.size == before.size
       invariant every i in 0..done { spans[children[i].id.index] == children[i].span }
       invariant every i, other in nodes { other.parent?.index == at or spans[i] == before[i] }
 
@@ -200,11 +196,6 @@ fn reaches_of(nodes: [Node]) -> List<Span?> {
 
   var reaches = List<Span?>.filled(nodes.size, none)
   for at, node in reverse nodes {
-    invariant reaches.size == nodes.size
-    invariant if parents_contain_children(nodes) {
-      every i, other in nodes { has_nothing_to_reach(other.span, reaches[i]) }
-    }
-
     text: Span? = if node.span.is_empty() { reaches[at] } else { around(node.span, reaches[at]) }
     if text is some(span) and node.parent is some(parent) {
       reaches[parent.index] = around(span, reaches[parent.index])
@@ -231,7 +222,6 @@ fn separated(nodes: [Node], siblings: [NodeId], room: Span) -> List<Sibling> {
   spec inside = sorted
   for at in 1..sorted.size {
     invariant has_same_ids(sorted, inside) and are_inside(sorted, room)
-    invariant are_in_a_row(sorted.first_items(at))
     invariant every i in at..sorted.size { sorted[i] == inside[i] }
     invariant every i, sibling in inside {
       if has_room(nodes, sibling.id, siblings, room) {
@@ -259,13 +249,6 @@ fn widen(edit siblings: [Sibling], reaches: [Span?], room: Span) {
   }
 
   for at in 0..siblings.size {
-    invariant has_same_ids(siblings, old siblings)
-    invariant are_inside(siblings, room) and are_in_a_row(siblings)
-    invariant every i, was in old siblings {
-      siblings[i].span.contains(was.span)
-        and around(was.span, reaches[was.id.index]).contains(siblings[i].span)
-    }
-
     start = if at > 0 { siblings[at - 1].span.end } else { room.start }
     end = if at + 1 < siblings.size { siblings[at + 1].span.start } else { room.end }
     wanted = around(siblings[at].span, look_up(reaches, siblings[at].id))

@@ -17,7 +17,6 @@ fn changes(nodes: [Node], given: [Offsets], spans: [Span]) -> List<SpanChange> {
 
   var report = List<SpanChange>(), next: NodeId? = NodeId { index: 0 }
   while next is some(node) {
-    invariant if next is some(id) { id.index < nodes.size }
     invariant reports_changes_before(report, nodes, given, spans, next)
     decreases nodes.count(it => not is_passed(nodes, it.path, next))
 
@@ -32,13 +31,6 @@ fn changes(nodes: [Node], given: [Offsets], spans: [Span]) -> List<SpanChange> {
     } by {
       paths_differ(nodes, NodeId { index: at }, node)
     }
-
-    proof count_differs_at(
-      nodes,
-      node.index,
-      it => not is_passed(nodes, it.path, next),
-      it => not is_passed(nodes, it.path, node),
-    )
   }
 
   report
@@ -62,14 +54,13 @@ fn next_by_path(nodes: [Node], node: NodeId) -> NodeId? {
       and (nodes[node.index].children.size > 0 or not goes_on_from(other.path, path))
   } by {
     goes_through_a_child(nodes, at, node)
-    compare_with_child(other.path, path, 0)
   }
 
   if look_up(nodes, node).children.first() is some(child) { return child }
 
   var current = node
   while look_up(nodes, current).parent is some(parent) {
-    invariant current.index < nodes.size
+    // By path, `node` is the last of all the nodes within `current`.
     invariant every other in nodes {
       (other.path <= path) == is_before_or_within(other.path, nodes[current.index].path)
     }
@@ -85,7 +76,6 @@ fn next_by_path(nodes: [Node], node: NodeId) -> NodeId? {
     } by {
       goes_through_a_child(nodes, at, parent)
       compare_with_child(other.path, above.path, place)
-      compare_with_child(other.path, above.path, place + 1)
     }
 
     if look_up(nodes, parent).children.get(place + 1) is some(sibling) { return sibling }

@@ -166,8 +166,7 @@ spec fn has_nothing_to_reach(span: Span, reach: Span?) -> Bool {
   if reach is some(wanted) { span.contains(wanted) }
 }
 
-// A sound node's parent lost no text, so the node has room.
-proof fn sound_node_has_room(
+proof fn sound_node_keeps_text(
   nodes: [Node],
   fitted: [Node],
   given: [Offsets],
@@ -182,7 +181,9 @@ proof fn sound_node_has_room(
   claim if is_sound(fitted, given, at) { keeps_text(spans[at], given[at]) }
 
   if is_sound(fitted, given, at) and nodes[at].parent is some(parent) {
-    sound_node_has_room(nodes, fitted, given, spans, parent.index)
+    sound_node_keeps_text(nodes, fitted, given, spans, parent.index)
+
+    // Its parent lost no text, so the node is still inside it.
     prove has_room(nodes, NodeId { index: at }, nodes[parent.index].children, spans[parent.index])
   }
 }
