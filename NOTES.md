@@ -1,5 +1,12 @@
 # Notes
 
+## Open questions
+- Should `largest_covered_by` list an empty node at the root's end, for a range that only meets the
+  root there? Its ticket counts empty nodes at either end of the range, and gives the root for a
+  range around it. But such a range is outside the tree, so rule 7 wins and the list is empty. With
+  a root at 10..20, 20..25 doesn't list a child at 20..20, and 10..15 doesn't list an empty root at
+  10..10. Listing them would take an exception to rule 7.
+
 ## Rules that must always hold
 1. Unless I ask for it to be fitted, a tree is accepted exactly when its nodes nest: no span runs
    backwards, every child is inside its parent, and no siblings overlap. Overlapping siblings are
@@ -19,6 +26,10 @@
 9. A tree that already nests comes back from fitting unchanged, and no change goes unreported.
 10. A sound node never loses text: if neither it nor any ancestor ran backwards, reached outside its
     parent or overlapped a sibling, its fitted span contains its given span.
+11. Of the largest nodes that a range covers, none reaches outside the range, is listed twice, or
+    lies below another listed node.
+12. Every node that has text and is wholly inside the range is listed among them, or lies below one
+    that is.
 
 ## Other rules
 - An empty node strictly inside a sibling overlaps it. One at a sibling's edge doesn't, and nor do
