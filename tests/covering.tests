@@ -1,5 +1,5 @@
-import spantree { EmptyNodes, Span, Tree }
-import ./model
+import spantree { EmptyNodes, Preference, Span, Tree }
+import ./model { Row, Stroke }
 import ./samples { Syntax, fit, node, tree_of }
 
 fn at(start: Int, end: Int, take children: List<Syntax> = []) -> Syntax {
@@ -108,4 +108,28 @@ test "a range can run from the least Int to the greatest" {
   expect_paths(tree, low, high, [[]])
   expect_paths(tree, low, high - 1, [[0]])
   expect_paths(tree, 1, high, [[1, 0]], :include)
+}
+
+fn expect_model_answers(rows: [Row], preference: Preference) {
+  tree = model.tree_of(rows)
+  for start in -2..=rows[0].end + 2 {
+    for end in start..=rows[0].end + 2 {
+      found = tree.largest_covered_by(Span { start, end }, preference)
+      expected = model.largest_covered_by(rows, start, end, preference.empty)
+      expect found.map(id => rows[tree.value(id)]) == expected
+    }
+  }
+}
+
+test "every range in every small tree agrees with the model" {
+  for rows in model.every_tree(7) {
+    for preference in model.every_preference() { expect_model_answers(rows, preference) }
+  }
+}
+
+test "every range in a generated tree agrees with the model" (
+  strokes: List<Stroke>,
+  preference: Preference,
+) {
+  expect_model_answers(model.rows_of(strokes), preference)
 }

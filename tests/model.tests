@@ -129,6 +129,16 @@ pub fn snap(rows: [Row], rough_start: Int, rough_end: Int, preference: Preferenc
   }
 }
 
+pub fn largest_covered_by(rows: [Row], start: Int, end: Int, empty: EmptyNodes) -> List<Row> {
+  if start < end and (end <= rows[0].start or start >= rows[0].end) { return [] }
+
+  inside = rows.filter(row => start <= row.start and row.end <= end)
+  inside.filter(row => {
+    not inside.any(other => other.number == row.parent)
+      and (empty is :include or row.start < row.end or row.parent is none)
+  })
+}
+
 pub fn next_larger(rows: [Row], start: Int, end: Int, preference: Preference) -> Row? {
   larger =
     rows.filter(row => row.start <= start and end <= row.end and row.end - row.start > end - start)
