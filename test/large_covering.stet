@@ -1,0 +1,86 @@
+// Lists what ranges cover in trees of a million nodes, to catch a recursion, a scan of all the
+// siblings, or a search for empty nodes when they're skipped.
+
+import spantree { Builder, EmptyNodes, Preference, Span, Tree }
+
+const node_count = 1_000_000
+const repeats = 100_000
+
+// Each batch of questions takes well under a second, or minutes if each one scans the tree.
+const patience = 10s
+
+data WrongAnswer { range: Span }
+data TooSlow { shape: Text }
+
+fn confirm(tree: Tree<Int>, start: Int, end: Int, empty: EmptyNodes, values: [Int]) {
+  range = Span { start, end }
+  found = tree.largest_covered_by(range, Preference { boundary: :right, gap: :nearest, empty })
+  if found.map(node => tree.value(node)) != values { fail WrongAnswer { range } }
+}
+
+fn timed(shape: Str, count: Int, ask: fn(Int) fails WrongAnswer) {
+  start = Clock.monotonic()
+  for n in 0..count {
+    ask(n)
+    if Clock.monotonic() - start > patience { fail TooSlow { shape } }
+  }
+
+  Console.print("{shape}: {Clock.monotonic() - start}")
+}
+
+// Words of two characters with a space after each.
+fn try_wide_tree() {
+  var builder = Builder<Int>.new(-1, 0, 3 * node_count)
+  for word in 0..node_count {
+    _ = builder.add(builder.root(), word, 3 * word, 3 * word + 2)
+  }
+
+  tree = builder.finish()
+  for empty in EmptyNodes.all {
+    confirm(tree, 4, 11, empty, [2, 3])
+    timed("wide, short ranges", repeats, n => {
+      word = n * 7919 % (node_count - 2)
+      confirm(tree, 3 * word + 1, 3 * word + 8, empty, [word + 1, word + 2])
+    })
+
+    all_words = List.filled_by(node_count, word => word)
+    timed("wide, every word", 1, _ => confirm(tree, 0, 3 * node_count - 1, empty, all_words))
+  }
+}
+
+// Brackets inside brackets. A node's value is its depth.
+fn try_deep_tree() {
+  var builder = Builder<Int>.new(0, 0, 2 * node_count)
+  var parent = builder.root()
+  for depth in 1..node_count {
+    parent = builder.add(parent, depth, depth, 2 * node_count - depth)
+  }
+
+  tree = builder.finish()
+  for empty in EmptyNodes.all {
+    timed("deep", 1, _ => confirm(tree, 999_998, 1_000_001, empty, [node_count - 1]))
+  }
+}
+
+// The first of two nodes ends in a million empty ones.
+fn try_empty_nodes() {
+  var builder = Builder<Int>.new(-1, 0, 10)
+  first = builder.add(builder.root(), -2, 0, 5)
+  _ = builder.add(builder.root(), -3, 5, 8)
+  for n in 0..node_count { _ = builder.add(first, n, 5, 5) }
+
+  tree = builder.finish()
+  timed("empty nodes, skipped", repeats, _ => {
+    confirm(tree, 5, 9, :skip, [-3])
+    confirm(tree, 5, 5, :skip, [])
+  })
+
+  all_empty = List.filled_by(node_count, n => n)
+  timed("empty nodes, included", 1, _ => confirm(tree, 5, 5, :include, all_empty))
+}
+
+fn main() {
+  try_wide_tree()
+  try_deep_tree()
+  try_empty_nodes()
+}
