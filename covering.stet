@@ -7,11 +7,48 @@ part of spantree
 // siblings. Only the preference for empty nodes matters, and an empty root is never skipped. A
 // range that's outside the tree covers nothing, not even an empty node at the root's end.
 pub fn Tree.largest_covered_by(self, range: Span, preference: Preference) -> List<NodeId> {
+  spec whole = @span(@root())
+
+  claim never panics
+  claim terminates
+  claim if is_outside(range, whole) { result.is_empty() }
+  claim if not is_outside(range, whole) {
+    every node: NodeId {
+      result.has(node) == is_largest_inside(@nodes, node, range, preference.empty)
+    }
+  }
+
+  claim every node in result { is_inside(@nodes, node, range) }
+
+  prove every node: NodeId {
+    if @has(node) {
+      whole.contains(@span(node)) and is_within(@nodes, node, @root())
+    }
+  } by {
+    if @has(node) { root_contains(@nodes, node) }
+  }
+
   if not range.is_empty() and not range.overlaps(@span(@root())) { return [] }
   if range.contains(@span(@root())) { return [@root()] }
 
   var found = List<NodeId>(), pending: List<NodeId> = [@root()]
+  spec var is_seen = @nodes.map(_ => false)
   while pending.pop() is some(node) {
+    invariant every it in found { is_largest_inside(@nodes, it, range, preference.empty) }
+    invariant every it in pending {
+      it.index < @nodes.size and not has_parent_inside(@nodes, it, range)
+    }
+
+    invariant leaves_none_out(@nodes, found, pending, range, preference.empty)
+    invariant visits_once(@nodes, pending, is_seen)
+    decreases is_seen.count(seen => not seen)
+
+    spec rest = pending
+    spec was_seen = is_seen
+    spec is_seen = is_seen.with_item_at(node.index, true)
+    proof children_are_new(@nodes, rest, node, [], was_seen)
+    proof where_largest_lie(@nodes, node, range, preference.empty)
+
     // A node that has none of the range's text could only hold empty nodes that are inside it.
     common = range.intersection(@span(node)) else continue
     if not preference.empty.admits(common) { continue }
@@ -19,7 +56,14 @@ pub fn Tree.largest_covered_by(self, range: Span, preference: Preference) -> Lis
     if range.contains(@span(node)) {
       found.push(node)
     } else {
-      for child in reverse @children_touching(node, range) { pending.push(child) }
+      touching = @children_touching(node, range)
+      for at, child in reverse touching {
+        invariant pending == rest + touching[at..].reversed()
+
+        pending.push(child)
+      }
+
+      proof children_are_new(@nodes, rest, node, touching.reversed(), was_seen)
     }
   }
 

@@ -60,6 +60,7 @@ pub fn answers_can_be_read(tree: Tree<Int>, range: Span, preference: Preference)
   if tree.next_larger(range, preference) is some(node) { answers.push(node) }
   if tree.snap(range, preference) is some(found) { answers.extend(found.nodes) }
   if tree.covered_by(range, preference) is some(found) { answers.extend(found.nodes) }
+  answers.extend(tree.largest_covered_by(range, preference))
   for node in answers {
     _ = (tree.span(node), tree.value(node), tree.path(node))
     if tree.parent(node) is some(parent) { _ = tree.span(parent) }

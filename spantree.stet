@@ -7,7 +7,7 @@ pub module
 
 part building, fitting, reporting, cursors, ranges, covering, selections, rules
 part rules/getters, rules/reading, rules/empty_nodes, rules/gaps, rules/one_answer
-part rules/snapping, rules/growing, rules/fitting, rules/reporting
+part rules/snapping, rules/covering, rules/growing, rules/fitting, rules/reporting
 
 import ./spans
 
