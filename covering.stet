@@ -18,7 +18,25 @@ pub fn Tree.largest_covered_by(self, range: Span, preference: Preference) -> Lis
     }
   }
 
+  // They're in the text's order, and the tree's own order settles that of empty ones at an offset.
+  claim are_left_to_right(@nodes, result)
+
+  // No node reaches outside the range, is listed twice, or lies below another.
   claim every node in result { is_inside(@nodes, node, range) }
+  claim every j in 0..result.size {
+    every i in 0..j { are_apart(@nodes, result[i], result[j]) }
+  } by {
+    further_is_apart(@nodes, result[i], result[j])
+  }
+
+  // No whole node that has text is missed.
+  claim every node: NodeId {
+    if is_inside(@nodes, node, range) and @span(node).start < @span(node).end {
+      any listed in result { is_within(@nodes, node, listed) }
+    }
+  } by {
+    is_within_a_largest(@nodes, node, range, preference.empty)
+  }
 
   prove every node: NodeId {
     if @has(node) {
@@ -40,6 +58,8 @@ pub fn Tree.largest_covered_by(self, range: Span, preference: Preference) -> Lis
     }
 
     invariant leaves_none_out(@nodes, found, pending, range, preference.empty)
+    invariant are_left_to_right(@nodes, found) and is_stacked(@nodes, pending, :left)
+    invariant are_all_left_of(@nodes, found, pending)
     invariant visits_once(@nodes, pending, is_seen)
     decreases is_seen.count(seen => not seen)
 

@@ -15,7 +15,28 @@ spec fn has_parent_inside(nodes: [Node], node: NodeId, range: Span) -> Bool {
     and is_inside(nodes, parent, range)
 }
 
+spec fn are_left_to_right(nodes: [Node], listed: [NodeId]) -> Bool {
+  every j in 0..listed.size {
+    every i in 0..j { is_further(nodes, listed[i], listed[j], :left) }
+  }
+}
+
+// The first ends by the time that the second starts, and neither is the other or lies below it.
+spec fn are_apart(nodes: [Node], first: NodeId, second: NodeId) -> Bool {
+  first.index < nodes.size
+    and second.index < nodes.size
+    and nodes[first.index].span.end <= nodes[second.index].span.start
+    and not is_within(nodes, first, second)
+    and not is_within(nodes, second, first)
+}
+
 // The rest is for the proof of Tree.largest_covered_by.
+
+spec fn are_all_left_of(nodes: [Node], found: [NodeId], pending: [NodeId]) -> Bool {
+  every a in found {
+    every b in pending { is_further(nodes, a, b, :left) }
+  }
+}
 
 spec fn leaves_none_out(
   nodes: [Node],
@@ -50,5 +71,40 @@ proof fn where_largest_lie(nodes: [Node], top: NodeId, range: Span, empty: Empty
   } by {
     is_within_a_child(nodes, node, top)
     if nodes[node.index].parent is some(parent) { ancestor_contains(nodes, parent, top) }
+  }
+}
+
+proof fn further_is_apart(nodes: [Node], first: NodeId, second: NodeId) {
+  require is_linked(nodes), first.index < nodes.size, second.index < nodes.size
+  require is_further(nodes, first, second, :left)
+
+  claim are_apart(nodes, first, second)
+
+  prove every a: NodeId, b: NodeId {
+    if is_within(nodes, first, a)
+        and is_within(nodes, second, b)
+        and is_further_sibling(nodes, a, b, :left) {
+      are_apart(nodes, first, second)
+    }
+  } by {
+    ancestor_contains(nodes, first, a)
+    ancestor_contains(nodes, second, b)
+    within_chains(nodes, first, second, b)
+    within_chains(nodes, second, first, a)
+    siblings_share_nothing(nodes, first, a, b)
+    siblings_share_nothing(nodes, second, a, b)
+  }
+}
+
+proof fn is_within_a_largest(nodes: [Node], node: NodeId, range: Span, empty: EmptyNodes) {
+  require is_linked(nodes), is_inside(nodes, node, range), counts(nodes[node.index].span, empty)
+  decreases node.index
+
+  claim any largest: NodeId {
+    is_largest_inside(nodes, largest, range, empty) and is_within(nodes, node, largest)
+  }
+
+  if nodes[node.index].parent is some(parent) and is_inside(nodes, parent, range) {
+    is_within_a_largest(nodes, parent, range, empty)
   }
 }
