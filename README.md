@@ -111,14 +111,27 @@ empty. Read the report if that matters to you.
 | `tree.node_at(offset, preference)` | The deepest node at a cursor. |
 | `tree.snap(range, preference)` | The whole siblings that a range reaches, and their span. |
 | `tree.covered_by(range, preference)` | Just those of them that are wholly inside the range. It doesn't look inside one that the range cuts. |
+| `tree.largest_covered_by(range, preference)` | A list of the largest nodes that are wholly inside the range, at any depth. |
 | `tree.next_larger(range, preference)` | The smallest node that contains the range and is larger. For a cursor, the preferences choose the way. |
 | `selection.grow(tree, preference)` | That node, which it selects, or the root from outside it. None once the selection contains the root. |
 | `selection.shrink()` | Whether there was a growth to undo. If there wasn't, it does nothing. |
 | `tree.value(node)`, `span`, `path`, `parent`, `children` | What's known of a node. |
 
+Use `covered_by` when you need one run of siblings and its span, as to move or extract them. Use
+`largest_covered_by` when you want every whole node in a marked passage, as to annotate or highlight
+them. In `f(a+b, cd); g(x)`, a drag from before `a` to after `g` cuts both calls, so `covered_by`
+gives none, but `largest_covered_by` gives `a+b`, `cd` and `g`.
+
+`largest_covered_by` lists each node that's wholly inside the range, unless its parent is too. So of
+nested nodes that share a span it gives the outermost, where `covered_by` gives the deepest. They
+come in the text's order, and the list is empty if there are none. Included empty nodes count at
+either end of the range and at a cursor, even inside a node that the range only touches. The
+`boundary` and `gap` preferences make no difference to it.
+
 A range is outside the tree if it ends at or before the root's start, or starts at or after its end.
-It reaches no node, not even an empty one at that end, so `snap` and `covered_by` give none. The one
-exception is a cursor at either end of the root, which is inside.
+It reaches no node, not even an empty one at that end, so `snap` and `covered_by` give none, and
+`largest_covered_by` gives an empty list. The one exception is a cursor at either end of the root,
+which is inside.
 
 `grow` and `next_larger` differ for a range that's partly or wholly outside the root. No node
 contains it, so `next_larger` gives none. But unless it contains the root already, `grow` selects
@@ -186,6 +199,10 @@ doesn't run out, and that a `NodeId` is used with its own tree.
   of a node that it was in, and never loses or cuts a leaf that it had some of.
 - `covered_by` gives exactly those of snap's siblings that are wholly inside the range, and none
   outside the tree.
+- `largest_covered_by` gives an empty list outside the tree. Otherwise it lists exactly the nodes
+  that are wholly inside the range and whose parents aren't, less any skipped empty ones, in the
+  text's order. None reaches outside the range, is listed twice or lies below another. Every node
+  that has text and is wholly inside the range is listed, or lies below one that is.
 - Wherever a selection starts, it grows to a strictly larger range that contains the one before,
   until it contains the root, and then it stays as it is. Inside the root, it grows to exactly the
   span of the node that's returned. Otherwise it grows to the smallest range around itself and the
@@ -198,12 +215,12 @@ doesn't run out, and that a `NodeId` is used with its own tree.
 
 **Panics and loops**
 - Building, fitting, the queries, `grow` and `shrink` never panic, and nor does reading a node that
-  `node_at`, `snap`, `covered_by` or `next_larger` returned. The functions that you give `Tree.of`
-  or `Tree.fit` still can.
+  `node_at`, `snap`, `covered_by`, `largest_covered_by` or `next_larger` returned. The functions
+  that you give `Tree.of` or `Tree.fit` still can.
 - All of those calls end, apart from `Tree.of` and `Tree.fit`, which may not if your nodes form a
   cycle.
 
-`stet add` reports 1 call of `panic`, 9 unproved guards and 9 loops that may not terminate, because
+`stet add` reports 1 call of `panic`, 9 unproved guards and 10 loops that may not terminate, because
 it counts them without using the claims. The claims rule out all but the two cases above: an id from
 another tree, and a cycle given to `Tree.of` or `Tree.fit`.
 
@@ -215,8 +232,8 @@ Those guards and loops also stop the release of a program that says `must not pa
 - That fitted spans are exactly those that the reach and the three steps give.
 - The wording of an error, and how a Span prints.
 - That snapping a snapped range doesn't move it.
-- Trees that are a million nodes wide or deep, and that fitting one, or growing to its root, is
-  quick. No limit on time or memory is proved.
+- Trees that are a million nodes wide or deep, and that fitting one, growing to its root, or
+  listing what a range covers in it is quick. No limit on time or memory is proved.
 
 The claims could share a mistake with the code, so every query is also compared with a plain model,
 on all small trees and on generated ones. So are `Tree.of` and both ways of fitting, on sound trees
