@@ -52,12 +52,15 @@ pub fn Tree.largest_covered_by(self, range: Span, preference: Preference) -> Lis
   var found = List<NodeId>(), pending: List<NodeId> = [@root()]
   spec var is_seen = @nodes.map(_ => false)
   while pending.pop() is some(node) {
+    // What's found is right, and all else that's to be listed is within a pending node.
     invariant every it in found { is_largest_inside(@nodes, it, range, preference.empty) }
     invariant every it in pending {
       it.index < @nodes.size and not has_parent_inside(@nodes, it, range)
     }
 
     invariant leaves_none_out(@nodes, found, pending, range, preference.empty)
+
+    // From left to right come the found nodes, and then the stack from its top down.
     invariant are_left_to_right(@nodes, found) and is_stacked(@nodes, pending, :left)
     invariant are_all_left_of(@nodes, found, pending)
     invariant visits_once(@nodes, pending, is_seen)

@@ -89,10 +89,8 @@ proof fn further_is_apart(nodes: [Node], first: NodeId, second: NodeId) {
   } by {
     ancestor_contains(nodes, first, a)
     ancestor_contains(nodes, second, b)
-    within_chains(nodes, first, second, b)
     within_chains(nodes, second, first, a)
     siblings_share_nothing(nodes, first, a, b)
-    siblings_share_nothing(nodes, second, a, b)
   }
 }
 
