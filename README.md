@@ -122,11 +122,13 @@ Use `covered_by` when you need one run of siblings and its span, as to move or e
 them. In `f(a+b, cd); g(x)`, a drag from before `a` to after `g` cuts both calls, so `covered_by`
 gives none, but `largest_covered_by` gives `a+b`, `cd` and `g`.
 
-`largest_covered_by` lists each node that's wholly inside the range, unless its parent is too. So of
-nested nodes that share a span it gives the outermost, where `covered_by` gives the deepest. They
+`largest_covered_by` lists each node that's wholly inside the range, unless its parent is too. They
 come in the text's order, and the list is empty if there are none. Included empty nodes count at
 either end of the range and at a cursor, even inside a node that the range only touches. The
 `boundary` and `gap` preferences make no difference to it.
+
+Of nested nodes that share a span, `largest_covered_by` always gives the outermost. `covered_by`
+gives the deepest only when the range's part in the root is exactly that span.
 
 A range is outside the tree if it ends at or before the root's start, or starts at or after its end.
 It reaches no node, not even an empty one at that end, so `snap` and `covered_by` give none, and
@@ -162,7 +164,8 @@ inside it by the same rule.
 
 ## What's proved
 The proofs are checked for trees of Int, and most of them for Text too. They take it that memory
-doesn't run out, and that a `NodeId` is used with its own tree.
+doesn't run out, and that a `NodeId` is used with its own tree. `Tree.of` and `Tree.fit` are proved
+for a type and functions like those in the first example, and not for functions that have effects.
 
 **Building**
 - A Builder accepts a tree exactly when no span runs backwards, every child is inside its parent
@@ -172,11 +175,10 @@ doesn't run out, and that a `NodeId` is used with its own tree.
   and no other node has that path.
 - A refusal has the true paths and offsets of the nodes at fault. For an overlap, those are two
   different siblings that do overlap, with the earlier in the text first.
-- `Tree.of` copies every node of your tree and no others, or else names a fault that's really at
-  those paths in it. That's proved for a type and functions like those in the first example, and
-  says nothing of functions that have effects.
+- `Tree.of` copies every node of your tree and no others, or else refuses it for a fault that it
+  really has, with the true paths.
 
-**Fitting**
+**Fitting,** by `Tree.fit` or a FittingBuilder
 - Whatever the offsets, fitting gives a tree that nests. It has every node that was given and no
   others, each with its value, parent and path, and the ids from `FittingBuilder.add` name them.
 - A tree that already nests keeps every span.
@@ -184,8 +186,8 @@ doesn't run out, and that a `NodeId` is used with its own tree.
   in the order of their paths.
 - A node's fitted span contains its given span, unless it or an ancestor ran backwards, reached
   outside its parent or overlapped a sibling that has text.
-- Those are proved for a FittingBuilder, and for `Tree.fit` on the same terms as for `Tree.of`.
-  Exactly where a changed span ends up is only tested.
+
+In a tree that doesn't nest, exactly which spans change and where they end up is only tested.
 
 **Asking**
 - `node_at` finds a node exactly when the offset is in the root. It's the one that the table of
@@ -193,20 +195,24 @@ doesn't run out, and that a `NodeId` is used with its own tree.
   table. Unless an included empty node wins, it's at or below every node that has the character on
   the preferred side.
 - `snap` gives none exactly when the range is outside the tree, and otherwise whole siblings in
-  order. They're just the children that its part in the root reaches, in the deepest node around
-  that. If it's that node's span, the answer is that node. If it reaches no child, the gap
-  preference decides, and a cursor snaps to the node at it. A range with text in it never spills out
-  of a node that it was in, and never loses or cuts a leaf that it had some of.
+  order. A cursor snaps to the node at it.
+- For a range that has some of the root's text, `snap` ignores the rest, and looks at the deepest
+  node around it. It gives that node if the range is exactly its span, and otherwise just the
+  children that the range reaches. If there are none, the gap preference decides.
+- Snapping a range that has text never goes beyond a node that the range was in, and never drops or
+  cuts a leaf that it had part of.
 - `covered_by` gives exactly those of snap's siblings that are wholly inside the range, and none
   outside the tree.
-- `largest_covered_by` gives an empty list outside the tree. Otherwise it lists exactly the nodes
-  that are wholly inside the range and whose parents aren't, less any skipped empty ones, in the
-  text's order. None reaches outside the range, is listed twice or lies below another. Every node
+- `largest_covered_by` lists exactly the nodes that are wholly inside the range and whose parents
+  aren't, in the text's order. It leaves out skipped empty nodes, and lists nothing for a range
+  that's outside the tree.
+- No node in that list reaches outside the range, is listed twice or lies below another. Every node
   that has text and is wholly inside the range is listed, or lies below one that is.
 - Wherever a selection starts, it grows to a strictly larger range that contains the one before,
-  until it contains the root, and then it stays as it is. Inside the root, it grows to exactly the
-  span of the node that's returned. Otherwise it grows to the smallest range around itself and the
-  root, and `next_larger` gives none.
+  until it contains the root, and then it stays as it is.
+- A selection inside the root grows to exactly the span of the node that's returned. One that
+  reaches outside grows to the smallest range around itself and the root, and `next_larger` gives
+  none for it.
 - Neither `grow` nor `next_larger` skips a larger node around the selected text, or around the
   character that a cursor points at. A cursor in the root grows to the first larger node on the way
   up from the node at it, with empty nodes skipped.
@@ -221,8 +227,8 @@ doesn't run out, and that a `NodeId` is used with its own tree.
   cycle.
 
 `stet add` reports 1 call of `panic`, 9 unproved guards and 10 loops that may not terminate, because
-it counts them without using the claims. The claims rule out all but the two cases above: an id from
-another tree, and a cycle given to `Tree.of` or `Tree.fit`.
+it counts them without using the claims. The claims rule out all but two cases: an id from another
+tree, and a cycle given to `Tree.of` or `Tree.fit`.
 
 Those guards and loops also stop the release of a program that says `must not panic` or
 `must terminate`. Write `claim never panics` and `claim terminates` on your own functions instead.
