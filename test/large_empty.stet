@@ -1,0 +1,109 @@
+// Asks questions beside a million empty siblings, to catch a scan of those that aren't in the
+// answer.
+
+import spantree { Builder, EmptyNodes, FittingBuilder, NodeId, Preference, Selection, Span, Tree }
+
+const node_count = 1_000_000
+const repeats = 100_000
+const usual = Preference { boundary: :right, gap: :touching, empty: :skip }
+
+// This is what the owner allows for all the repeats of a question. With a scan, they take minutes.
+const patience = 1s
+
+data WrongAnswer { question: Text }
+data TooSlow { question: Text, times_asked: Int }
+
+fn timed(question: Str, is_right: fn() -> Bool) {
+  start = Clock.monotonic()
+  for times_asked in 1..=repeats {
+    if not is_right() { fail WrongAnswer { question } }
+    if Clock.monotonic() - start > patience { fail TooSlow { question, times_asked } }
+  }
+
+  Console.print("{question}: {Clock.monotonic() - start}")
+}
+
+// In these trees, a child's value is its path's only step.
+fn is_child(tree: Tree<Int>, found: NodeId?, number: Int) -> Bool {
+  found is some(node) and tree.value(node) == number
+}
+
+fn are_children(tree: Tree<Int>, found: [NodeId], numbers: [Int]) -> Bool {
+  found.map(node => tree.value(node)) == numbers
+}
+
+// Fitting leaves all but the first child at 10..10.
+fn try_heap_at_the_end() {
+  var builder = FittingBuilder<Int>.new(-1, 0, 10)
+  for number in 0..node_count { _ = builder.add(builder.root(), number, 0, 10) }
+
+  tree = builder.finish().tree
+  timed("covering 8..10", () => tree.largest_covered_by(Span.between(8, 10), usual).is_empty())
+  timed("the node at 10", () => is_child(tree, tree.node_at(10, usual), 0))
+  for empty in EmptyNodes.all {
+    timed("growing from 10, {empty}", () => {
+      var selection = Selection.new(Span.at(10))
+      grown = selection.grow(tree, Preference { ..usual, empty })
+      is_child(tree, grown, 0) and selection.span == Span.between(0, 10)
+    })
+  }
+
+  right = Preference { ..usual, empty: :include }
+  left = Preference { ..right, boundary: :left }
+  timed("the last empty node", () => is_child(tree, tree.node_at(10, right), 999_999))
+  timed("the first empty node", () => is_child(tree, tree.node_at(10, left), 1))
+}
+
+// Every other child has no position, so fitting leaves it at 0..0.
+fn try_heap_at_the_start() {
+  var builder = FittingBuilder<Int>.new(-1, 0, 3 * node_count)
+  for number in 0..node_count {
+    (start, end) = if number % 2 == 0 { (3 * number, 3 * number + 2) } else { (-1, -1) }
+    _ = builder.add(builder.root(), number, start, end)
+  }
+
+  tree = builder.finish().tree
+  timed("covering 0..2", () => {
+    are_children(tree, tree.largest_covered_by(Span.between(0, 2), usual), [0])
+  })
+
+  timed("snapping 0..7", () => {
+    found = tree.snap(Span.between(0, 7), usual) else return false
+    are_children(tree, found.nodes, [0, 2]) and found.span == Span.between(0, 8)
+  })
+
+  timed("covering 0..7 at one level", () => {
+    found = tree.covered_by(Span.between(0, 7), usual) else return false
+    are_children(tree, found.nodes, [0])
+  })
+}
+
+// Only the first and last children have text, and the others are three apart.
+fn try_spread_through_a_gap() {
+  last = node_count - 1
+  var builder = Builder<Int>.new(-1, 0, 3 * node_count)
+  for number in 0..=last {
+    size = if number == 0 or number == last { 2 } else { 0 }
+    _ = builder.add(builder.root(), number, 3 * number, 3 * number + size)
+  }
+
+  tree = builder.finish()
+  previous = Preference { ..usual, gap: :previous }
+  next = Preference { ..usual, gap: :next }
+  nearest = Preference { ..usual, gap: :nearest }
+  timed("touching", () => tree.node_at(1_500_000, usual) == tree.root())
+  timed("previous", () => is_child(tree, tree.node_at(1_500_000, previous), 0))
+  timed("next", () => is_child(tree, tree.node_at(1_500_000, next), last))
+  timed("nearest, after", () => is_child(tree, tree.node_at(1_500_000, nearest), last))
+  timed("nearest, before", () => is_child(tree, tree.node_at(1_499_999, nearest), 0))
+  timed("snapping in the gap", () => {
+    found = tree.snap(Span.between(1_500_000, 1_500_001), nearest) else return false
+    are_children(tree, found.nodes, [last])
+  })
+}
+
+fn main() {
+  try_heap_at_the_end()
+  try_heap_at_the_start()
+  try_spread_through_a_gap()
+}
