@@ -182,7 +182,7 @@ pub fn Builder.finish(take self) -> Tree<T> fails NestingError {
     every at, node in old @nodes { result.nodes[at].children.size == node.children.size }
   }
 
-  var nodes = take @nodes
+  var nodes = take @nodes, children_with_text = Map<NodeId, List<NodeId>>()
   spec given = nodes
   for at in 0..nodes.size {
     invariant is_linked(nodes) and has_true_paths(nodes) and has_same_shape(nodes, given)
@@ -191,15 +191,19 @@ pub fn Builder.finish(take self) -> Tree<T> fails NestingError {
     invariant every i in at..nodes.size { are_in_given_order(nodes, nodes[i].children) }
     invariant every i in 0..at { are_in_order(nodes, nodes[i].children) }
 
-    nodes[at].children = in_source_order(nodes, nodes[at].children)
+    children = in_source_order(nodes, nodes[at].children)
+    nodes[at].children = children.map(it => it.id)
+    if children.any(it => it.span.is_empty()) {
+      children_with_text[NodeId { index: at }] = those_with_text(children)
+    }
   }
 
-  Tree { nodes, values: take @values }
+  Tree { nodes, values: take @values, children_with_text }
 }
 
 data Sibling { id: NodeId, span: Span }
 
-fn in_source_order(nodes: [Node], siblings: [NodeId]) -> List<NodeId> fails NestingError {
+fn in_source_order(nodes: [Node], siblings: [NodeId]) -> List<Sibling> fails NestingError {
   proved require is_linked(nodes), has_true_paths(nodes)
   proved require has_no_repeats(siblings), are_in_given_order(nodes, siblings)
   proved require every a in siblings {
@@ -207,7 +211,8 @@ fn in_source_order(nodes: [Node], siblings: [NodeId]) -> List<NodeId> fails Nest
   }
 
   claim if succeeds {
-    is_permutation(result, siblings) and has_no_repeats(result) and are_in_order(nodes, result)
+    ids = result.map(it => it.id)
+    is_permutation(ids, siblings) and has_no_repeats(ids) and are_in_order(nodes, ids)
   }
 
   claim if fails error { reports_overlap(nodes, error) }
@@ -228,7 +233,11 @@ fn in_source_order(nodes: [Node], siblings: [NodeId]) -> List<NodeId> fails Nest
 
   prove unsorted.map(it => it.id) == siblings
   proof permutation_map(sorted, unsorted, it => it.id)
-  sorted.map(it => it.id)
+  sorted
+}
+
+fn those_with_text(siblings: [Sibling]) -> List<NodeId> {
+  siblings.filter_map(it => if it.span.is_empty() { none } else { it.id })
 }
 
 fn offender(nodes: [Node], node: NodeId) -> Offender {

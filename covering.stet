@@ -79,7 +79,7 @@ pub fn Tree.largest_covered_by(self, range: Span, preference: Preference) -> Lis
     if range.contains(@span(node)) {
       found.push(node)
     } else {
-      touching = @children_touching(node, range)
+      touching = @children_touching(node, range, preference.empty)
       for at, child in reverse touching {
         invariant pending == rest + touching[at..].reversed()
 

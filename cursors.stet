@@ -163,9 +163,9 @@ fn Tree.child_before(self, parent: NodeId, offset: Int, empty: EmptyNodes) -> No
     }
   }
 
-  children = @children(parent)
+  children = @children_admitted(parent, empty)
   passed = children.partition_point(child => @span(child).end <= offset)
-  children[..passed].last_where(child => empty.admits(@span(child)))
+  children[..passed].last()
 }
 
 fn Tree.child_after(self, parent: NodeId, offset: Int, empty: EmptyNodes) -> NodeId? {
@@ -182,9 +182,9 @@ fn Tree.child_after(self, parent: NodeId, offset: Int, empty: EmptyNodes) -> Nod
     }
   }
 
-  children = @children(parent)
+  children = @children_admitted(parent, empty)
   passed = children.partition_point(child => @span(child).start < offset)
-  children[passed..].first_where(child => empty.admits(@span(child)))
+  children[passed..].first()
 }
 
 fn Tree.nearest_child(self, parent: NodeId, range: Span, preference: Preference) -> NodeId? {
@@ -236,7 +236,7 @@ fn Tree.empty_leaf_at(self, offset: Int, side: Side) -> NodeId? {
       return node
     }
 
-    touching = @children_touching(node, Span.at(offset))
+    touching = @children_touching(node, Span.at(offset), :include)
     match side {
       :left => for at, child in reverse touching {
         invariant pending == rest + touching[at..].reversed()
@@ -258,16 +258,23 @@ fn Tree.empty_leaf_at(self, offset: Int, side: Side) -> NodeId? {
   none
 }
 
-fn Tree.children_touching(self, parent: NodeId, range: Span) -> [NodeId] {
+fn Tree.children_touching(self, parent: NodeId, range: Span, empty: EmptyNodes) -> [NodeId] {
   proved require @has(parent)
 
   claim are_in_order(@nodes, result)
   claim every child in result { @parent(child) == parent and @span(child).touches(range) }
+  claim every child in result { counts(@span(child), empty) }
   claim every child in @children(parent) {
-    if @span(child).touches(range) { result.has(child) }
+    if counts(@span(child), empty) and @span(child).touches(range) { result.has(child) }
   }
 
-  children = @children(parent)
+  children = @children_admitted(parent, empty)
   rest = children[children.partition_point(child => @span(child).end < range.start)..]
   rest[..rest.partition_point(child => @span(child).start <= range.end)]
+}
+
+// Search these rather than step over the empty children, of which fitting can leave any number.
+fn Tree.children_admitted(self, parent: NodeId, empty: EmptyNodes) -> [NodeId] {
+  if empty is :skip and @children_with_text.get(parent) is some(children) { return children }
+  @children(parent)
 }

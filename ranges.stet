@@ -185,9 +185,8 @@ fn Tree.children_reached(self, parent: NodeId, range: Span, empty: EmptyNodes) -
     if reaches(@nodes, child, range, empty) { result.has(child) }
   }
 
-  @children_touching(parent, range).filter(child => {
-    if @span(child).is_empty() { empty is :include } else { @span(child).overlaps(range) }
-  })
+  @children_touching(parent, range, empty)
+    .filter(child => { @span(child).is_empty() or @span(child).overlaps(range) })
 }
 
 fn Tree.siblings(self, take nodes: List<NodeId>) -> Siblings? {

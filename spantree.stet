@@ -19,7 +19,14 @@ pub type NodeId { index: Size }
 NodeId is Equal
 
 // A tree whose spans are known to nest. Each node has a value of the caller's, such as its kind.
-pub type Tree<T: Owned> { nodes: List<Node>, values: List<T> }
+pub type Tree<T: Owned> {
+  nodes: List<Node>,
+  values: List<T>,
+
+  // For each node that has an empty child, its other children, in source order. This isn't a field
+  // of Node, since larger nodes would slow every search.
+  children_with_text: Map<NodeId, List<NodeId>>,
+}
   claim is_linked(@nodes)
   claim every node in @nodes { are_in_order(@nodes, node.children) }
   claim has_true_paths(@nodes)
