@@ -236,17 +236,20 @@ fn Tree.empty_leaf_at(self, offset: Int, side: Side) -> NodeId? {
       return node
     }
 
+    // Only the first and last children at an offset can have text. So if there are more than two,
+    // the second from either side is empty, and the search never gets past it.
     touching = @children_touching(node, Span.at(offset), :include)
+    outer = if side is :left { touching.first_items(2) } else { touching.last_items(2) }
     match side {
-      :left => for at, child in reverse touching {
-        invariant pending == rest + touching[at..].reversed()
+      :left => for at, child in reverse outer {
+        invariant pending == rest + outer[at..].reversed()
 
         pending.push(child)
       }
-      :right => pending.extend(touching)
+      :right => pending.extend(outer)
     }
 
-    spec pushed = if side is :left { touching.reversed() } else { touching }
+    spec pushed = if side is :left { outer.reversed() } else { outer }
     proof children_replace_top(@nodes, rest, node, pushed, offset, side)
     proof children_are_new(@nodes, rest, node, pushed, was_seen)
   }
