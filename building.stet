@@ -190,12 +190,17 @@ pub fn Builder.finish(take self) -> Tree<T> fails NestingError {
     // The nodes that are still to do are as the builder left them, and the rest are sorted.
     invariant every i in at..nodes.size { are_in_given_order(nodes, nodes[i].children) }
     invariant every i in 0..at { are_in_order(nodes, nodes[i].children) }
+    invariant every i in 0..at { lists_children_with_text(nodes, children_with_text, i) }
+    invariant every parent, _ in children_with_text { parent.index < at }
 
     children = in_source_order(nodes, nodes[at].children)
     nodes[at].children = children.map(it => it.id)
     if children.any(it => it.span.is_empty()) {
       children_with_text[NodeId { index: at }] = those_with_text(children)
     }
+
+    proof text_is_kept(nodes, children)
+    prove lists_children_with_text(nodes, children_with_text, at)
   }
 
   Tree { nodes, values: take @values, children_with_text }
@@ -213,6 +218,10 @@ fn in_source_order(nodes: [Node], siblings: [NodeId]) -> List<Sibling> fails Nes
   claim if succeeds {
     ids = result.map(it => it.id)
     is_permutation(ids, siblings) and has_no_repeats(ids) and are_in_order(nodes, ids)
+  }
+
+  claim if succeeds {
+    every it in result { it.span == nodes[it.id.index].span }
   }
 
   claim if fails error { reports_overlap(nodes, error) }

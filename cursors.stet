@@ -224,7 +224,7 @@ fn Tree.empty_leaf_at(self, offset: Int, side: Side) -> NodeId? {
   var pending: List<NodeId> = [@root()]
   spec var is_seen = @nodes.map(_ => false)
   while pending.pop() is some(node) {
-    invariant is_stacked(@nodes, pending, side) and holds_every_leaf(@nodes, pending, offset)
+    invariant is_stacked(@nodes, pending, side) and loses_no_leaf(@nodes, pending, offset, side)
     invariant visits_once(@nodes, pending, is_seen)
     decreases is_seen.count(seen => not seen)
 
@@ -236,10 +236,7 @@ fn Tree.empty_leaf_at(self, offset: Int, side: Side) -> NodeId? {
       return node
     }
 
-    // Only the first and last children at an offset can have text. So if there are more than two,
-    // the second from either side is empty, and the search never gets past it.
-    touching = @children_touching(node, Span.at(offset), :include)
-    outer = if side is :left { touching.first_items(2) } else { touching.last_items(2) }
+    outer = @outer_children_at(node, offset, side)
     match side {
       :left => for at, child in reverse outer {
         invariant pending == rest + outer[at..].reversed()
@@ -261,6 +258,20 @@ fn Tree.empty_leaf_at(self, offset: Int, side: Side) -> NodeId? {
   none
 }
 
+// Of the children at an offset, returns the two that are furthest to one side. Only the first and
+// last can have text, so if there are more, one of the two is empty and has a leaf that beats them.
+fn Tree.outer_children_at(self, parent: NodeId, offset: Int, side: Side) -> [NodeId] {
+  proved require @has(parent)
+
+  claim are_in_order(@nodes, result)
+  claim every child in result { @parent(child) == parent }
+  claim loses_no_child(@nodes, result, parent, offset, side)
+
+  touching = @children_touching(parent, Span.at(offset), :include)
+  proof inner_siblings_are_empty(@nodes, touching, offset)
+  if side is :left { touching.first_items(2) } else { touching.last_items(2) }
+}
+
 fn Tree.children_touching(self, parent: NodeId, range: Span, empty: EmptyNodes) -> [NodeId] {
   proved require @has(parent)
 
@@ -278,6 +289,10 @@ fn Tree.children_touching(self, parent: NodeId, range: Span, empty: EmptyNodes) 
 
 // Search these rather than step over the empty children, of which fitting can leave any number.
 fn Tree.children_admitted(self, parent: NodeId, empty: EmptyNodes) -> [NodeId] {
+  proved require @has(parent)
+
+  claim are_those_that_count(@nodes, result, @children(parent), empty)
+
   if empty is :skip and @children_with_text.get(parent) is some(children) { return children }
   @children(parent)
 }

@@ -62,6 +62,42 @@ spec fn are_in_given_order(nodes: [Node], siblings: [NodeId]) -> Bool {
   }
 }
 
+// `kept` has exactly those of the siblings that the preference lets count, in source order.
+spec fn are_those_that_count(
+  nodes: [Node],
+  kept: [NodeId],
+  siblings: [NodeId],
+  empty: EmptyNodes,
+) -> Bool {
+  are_in_order(nodes, kept)
+    and (every node in kept { siblings.has(node) and counts(nodes[node.index].span, empty) })
+    and every node in siblings {
+      node.index < nodes.size and if counts(nodes[node.index].span, empty) { kept.has(node) }
+    }
+}
+
+// A node can only do without a list if all of its children have text.
+spec fn lists_children_with_text(
+  nodes: [Node],
+  lists: Map<NodeId, List<NodeId>>,
+  at: Size,
+) -> Bool {
+  if at >= nodes.size { return false }
+  children = nodes[at].children
+  are_those_that_count(nodes, lists.get(NodeId { index: at }) else children, children, :skip)
+}
+
+proof fn text_is_kept(nodes: [Node], siblings: [Sibling]) {
+  require are_in_order(nodes, siblings.map(it => it.id))
+  require every it in siblings {
+    it.id.index < nodes.size and it.span == nodes[it.id.index].span
+  }
+
+  claim if those_with_text(siblings) returns kept {
+    are_those_that_count(nodes, kept, siblings.map(it => it.id), :skip)
+  }
+}
+
 spec fn has_overlapping_siblings(nodes: [Node]) -> Bool {
   any i, a in nodes {
     any j, b in nodes {

@@ -31,6 +31,7 @@ pub type Tree<T: Owned> {
   claim every node in @nodes { are_in_order(@nodes, node.children) }
   claim has_true_paths(@nodes)
   claim @values.size == @nodes.size
+  claim every at in 0..@nodes.size { lists_children_with_text(@nodes, @children_with_text, at) }
 
 // The root comes first in a tree's list, and every other node comes after its parent.
 type Node {

@@ -51,12 +51,42 @@ spec fn is_stacked(nodes: [Node], pending: [NodeId], side: Side) -> Bool {
   }
 }
 
-spec fn holds_every_leaf(nodes: [Node], pending: [NodeId], offset: Int) -> Bool {
+// The node holds the leaf, or else is sure to hold one that's preferred to it.
+spec fn holds_or_beats(nodes: [Node], node: NodeId, leaf: NodeId, offset: Int, side: Side) -> Bool {
+  is_within(nodes, leaf, node)
+    or (is_empty_at(nodes, node, offset) and is_further(nodes, node, leaf, side))
+}
+
+spec fn loses_no_leaf(nodes: [Node], pending: [NodeId], offset: Int, side: Side) -> Bool {
   every leaf: NodeId {
     if is_empty_leaf_at(nodes, leaf, offset) {
-      any node in pending { is_within(nodes, leaf, node) }
+      any node in pending { holds_or_beats(nodes, node, leaf, offset, side) }
     }
   }
+}
+
+// Each child at the offset is kept, unless an empty one that's further to the preferred side is.
+spec fn loses_no_child(
+  nodes: [Node],
+  kept: [NodeId],
+  parent: NodeId,
+  offset: Int,
+  side: Side,
+) -> Bool {
+  parent.index < nodes.size and every child in nodes[parent.index].children {
+    if is_around(nodes, child, offset, offset) and not kept.has(child) {
+      any other in kept {
+        is_empty_at(nodes, other, offset) and is_further_sibling(nodes, other, child, side)
+      }
+    }
+  }
+}
+
+proof fn inner_siblings_are_empty(nodes: [Node], siblings: [NodeId], offset: Int) {
+  require are_in_order(nodes, siblings),
+    every it in siblings { is_around(nodes, it, offset, offset) }
+
+  claim every at in 1..siblings.size - 1 { is_empty_at(nodes, siblings[at], offset) }
 }
 
 proof fn within_chains(nodes: [Node], a: NodeId, b: NodeId, c: NodeId) {
@@ -80,6 +110,28 @@ proof fn further_is_inherited(
   require is_further(nodes, a, b, side), is_within(nodes, in_a, a), is_within(nodes, in_b, b)
 
   claim is_further(nodes, in_a, in_b, side)
+}
+
+proof fn further_chains(nodes: [Node], a: NodeId, b: NodeId, c: NodeId, side: Side) {
+  require is_linked(nodes), is_further(nodes, a, b, side), is_further(nodes, b, c, side)
+
+  claim is_further(nodes, a, c, side)
+
+  prove every a1: NodeId, b1: NodeId, b2: NodeId, c2: NodeId {
+    if is_within(nodes, a, a1)
+        and is_within(nodes, b, b1)
+        and is_further_sibling(nodes, a1, b1, side)
+        and is_within(nodes, b, b2)
+        and is_within(nodes, c, c2)
+        and is_further_sibling(nodes, b2, c2, side) {
+      is_further(nodes, a, c, side)
+    }
+  } by {
+    ancestors_are_in_line(nodes, b, b1, b2)
+    within_chains(nodes, a, a1, b2)
+    within_chains(nodes, c, c2, b1)
+    prove if b1 == b2 { is_further_sibling(nodes, a1, c2, side) }
+  }
 }
 
 proof fn is_within_a_child(nodes: [Node], node: NodeId, ancestor: NodeId) {
@@ -114,7 +166,7 @@ proof fn top_leaf_is_preferred(
   side: Side,
 ) {
   require is_linked(nodes), is_empty_leaf_at(nodes, top, offset)
-  require is_stacked(nodes, rest + [top], side), holds_every_leaf(nodes, rest + [top], offset)
+  require is_stacked(nodes, rest + [top], side), loses_no_leaf(nodes, rest + [top], offset, side)
 
   claim is_preferred_leaf(nodes, top, offset, side)
 
@@ -124,13 +176,18 @@ proof fn top_leaf_is_preferred(
     }
   } by {
     is_within_a_child(nodes, other, top)
-    if rest.first_where(node => is_within(nodes, other, node)) is some(node) {
-      further_is_inherited(nodes, top, node, top, other, side)
+    if rest.first_where(node => holds_or_beats(nodes, node, other, offset, side)) is some(node) {
+      if is_within(nodes, other, node) {
+        further_is_inherited(nodes, top, node, top, other, side)
+      } else {
+        further_chains(nodes, top, node, other, side)
+      }
     }
   }
 }
 
-// Replacing the top of the stack with its children at the offset keeps both of its rules.
+// Replacing the top of the stack with its children at the offset keeps both of its rules, even if
+// those behind an empty one are left out.
 proof fn children_replace_top(
   nodes: [Node],
   rest: [NodeId],
@@ -140,25 +197,32 @@ proof fn children_replace_top(
   side: Side,
 ) {
   require is_linked(nodes), top.index < nodes.size, not is_empty_leaf_at(nodes, top, offset)
-  require is_stacked(nodes, rest + [top], side), holds_every_leaf(nodes, rest + [top], offset)
+  require is_stacked(nodes, rest + [top], side), loses_no_leaf(nodes, rest + [top], offset, side)
   require every j, child in pushed {
     child.index < nodes.size
       and nodes[child.index].parent == top
       and every i in 0..j { is_further_sibling(nodes, child, pushed[i], side) }
   }
 
-  require every child in nodes[top.index].children {
-    if is_around(nodes, child, offset, offset) { pushed.has(child) }
-  }
+  require loses_no_child(nodes, pushed, top, offset, side)
 
-  claim is_stacked(nodes, rest + pushed, side), holds_every_leaf(nodes, rest + pushed, offset)
+  claim is_stacked(nodes, rest + pushed, side), loses_no_leaf(nodes, rest + pushed, offset, side)
 
   prove every leaf: NodeId {
     if is_empty_leaf_at(nodes, leaf, offset) and is_within(nodes, leaf, top) {
-      any child in pushed { is_within(nodes, leaf, child) }
+      any child in pushed { holds_or_beats(nodes, child, leaf, offset, side) }
     }
   } by {
     is_within_a_child(nodes, leaf, top)
+  }
+
+  prove every leaf: NodeId {
+    if is_empty_at(nodes, top, offset) and is_further(nodes, top, leaf, side) {
+      pushed.size > 0 and holds_or_beats(nodes, pushed[0], leaf, offset, side)
+    }
+  } by {
+    prove is_around(nodes, nodes[top.index].children[0], offset, offset)
+    further_is_inherited(nodes, top, leaf, pushed[0], leaf, side)
   }
 }
 
