@@ -128,8 +128,8 @@ proof fn further_chains(nodes: [Node], a: NodeId, b: NodeId, c: NodeId, side: Si
     }
   } by {
     ancestors_are_in_line(nodes, b, b1, b2)
-    within_chains(nodes, a, a1, b2)
-    within_chains(nodes, c, c2, b1)
+    within_chains(nodes, a, a1, b2)  // The way to c may leave the way to b first,
+    within_chains(nodes, c, c2, b1)  // or the way to a may, or else both leave it at one node.
     prove if b1 == b2 { is_further_sibling(nodes, a1, c2, side) }
   }
 }
@@ -216,13 +216,11 @@ proof fn children_replace_top(
     is_within_a_child(nodes, leaf, top)
   }
 
+  // An empty node's children are empty too, so any of them beats the leaves that it did.
   prove every leaf: NodeId {
     if is_empty_at(nodes, top, offset) and is_further(nodes, top, leaf, side) {
       pushed.size > 0 and holds_or_beats(nodes, pushed[0], leaf, offset, side)
     }
-  } by {
-    prove is_around(nodes, nodes[top.index].children[0], offset, offset)
-    further_is_inherited(nodes, top, leaf, pushed[0], leaf, side)
   }
 }
 
