@@ -105,6 +105,17 @@ Nodes that are left empty at one offset go in the order given, as in any tree.
 overlapping siblings is right, so the earlier one keeps what they share, and the later may be left
 empty. Read the report if that matters to you.
 
+**A sibling that's inside one that starts earlier loses all its text,** even in correct code. Some
+parsers give a function's signature a span that starts before its name and runs past it, with the
+two as siblings. Fitting then leaves every function's name empty, and a cursor on the name finds the
+signature. To avoid that, trim the wider span before you bring the tree: start the signature at the
+name's end.
+
+**Nodes that overlap nothing can be left empty too.** A parser may make up a wrapper, and give it
+0..0 for want of a position. It can't widen past a sibling, so if one lies between there and the
+wrapper's children, they all end up empty at 0, or wherever the wrapper's parent starts. To avoid
+that, give such a wrapper its first child's start, as both its start and its end.
+
 ## Asking
 | Call | What it gives |
 |-|-|

@@ -78,6 +78,33 @@ test "the earlier sibling keeps shared text, and those left empty go in the orde
   expect tree.node_at(10, right) is some(last) and tree.path(last) == [3]
 }
 
+fn path_at(given: Syntax, offset: Int) -> List<Int>? {
+  tree = fit(given).tree
+  tree.path(try tree.node_at(offset, Preference { boundary: :right, gap: :touching, empty: :skip }))
+}
+
+test "a name inside its signature loses its text, unless the signature is trimmed" {
+  given = at(0, 14, [at(5, 6), at(0, 11), at(12, 14)])
+  expect_fit(given, at(0, 14, [at(11, 11), at(0, 11), at(12, 14)]), changed: [[0]])
+  expect path_at(given, 5) == [1]
+
+  trimmed = at(0, 14, [at(5, 6), at(6, 11), at(12, 14)])
+  expect_fit(trimmed, trimmed, changed: [])
+  expect path_at(trimmed, 5) == [0]
+}
+
+test "a wrapper at 0..0 empties its children, but one at its first child's start keeps them" {
+  children: List<Syntax> = [at(10, 15), at(16, 30)]
+  given = at(0, 30, [at(0, 8), at(0, 0, children)])
+  emptied = at(0, 30, [at(0, 8), at(0, 0, [at(0, 0), at(0, 0)])])
+  expect_fit(given, emptied, changed: [[1, 0], [1, 1]])
+  expect path_at(given, 12) == []
+
+  placed = at(0, 30, [at(0, 8), at(10, 10, children)])
+  expect_fit(placed, at(0, 30, [at(0, 8), at(10, 30, children)]), changed: [[1]])
+  expect path_at(placed, 12) == [1, 0]
+}
+
 test "widening stops at the previous sibling" {
   given = at(0, 20, [at(0, 6), at(10, 14, [at(4, 8), at(1, 3)])])
   expected = at(0, 20, [at(0, 6), at(6, 14, [at(6, 8), at(6, 6)])])
