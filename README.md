@@ -168,10 +168,16 @@ root. A loop over `next_larger` would search from the top at each step.
 | | `:previous`, `:next` | The child before or after the gap. |
 | | `:nearest` | The closer of those two. `boundary` settles a tie. |
 | `empty` | `:skip` | Never an empty node, unless it's the root. |
-| | `:include` | An empty node at the cursor, ahead of any other. Of several, `boundary` picks the leftmost or rightmost. They also count in gaps and ranges. |
+| | `:include` | An empty node at the cursor, ahead of any other. Of several, `boundary` picks the leftmost or rightmost. They also count in gaps, and in ranges apart from the case below. |
 
 If `gap` finds no such child, the answer is the parent. If it finds one, a cursor goes on down
 inside it by the same rule.
+
+**Included empty nodes don't always count in a range.** A range that has text and lies within one
+sibling is snapped within that sibling. So `snap` leaves out the empty siblings at its edge, and
+`covered_by` misses them too. With a statement at 2..8 and its missing `;` beside it at 8..8, they
+give both nodes for 1..8, but only the statement for 2..8. `largest_covered_by` does list such
+nodes, and gives both for either range.
 
 ## What's proved
 The proofs are checked for trees of Int, and most of them for Text too. They take it that memory

@@ -51,6 +51,16 @@ test "an included empty node counts even at the range's edge" {
   expect snapped(4, 10, Preference { ..plain, empty: :include }) == "sum missing at 4..10"
 }
 
+test "a range within one sibling leaves out the empty ones at its edge, except at any depth" {
+  tree = tree_of(node("file", 0, 20, [node("call", 2, 8), node(")", 8, 8), node(";", 8, 8)]))
+  include = Preference { boundary: :right, gap: :touching, empty: :include }
+  expect snapped(1, 8, include, tree) == "call ) ; at 2..8"
+  expect covered(1, 8, include, tree) == "call ) ; at 2..8"
+  expect snapped(2, 8, include, tree) == "call at 2..8"
+  expect covered(2, 8, include, tree) == "call at 2..8"
+  expect tree.largest_covered_by(Span.between(2, 8), include) == tree.children(tree.root())
+}
+
 test "what's outside the root is ignored" {
   expect snapped(-5, 99) == "call at 0..16"
   expect snapped(-5, 1) == "max at 0..3"
