@@ -1,12 +1,5 @@
 # Notes
 
-## Open questions
-- Should `largest_covered_by` list an empty node at the root's end, for a range that only meets the
-  root there? Its ticket counts empty nodes at either end of the range, and gives the root for a
-  range around it. But such a range is outside the tree, so rule 7 wins and the list is empty. With
-  a root at 10..20, 20..25 doesn't list a child at 20..20, and 10..15 doesn't list an empty root at
-  10..10. Listing them would take an exception to rule 7.
-
 ## Rules that must always hold
 1. Unless I ask for it to be fitted, a tree is accepted exactly when its nodes nest: no span runs
    backwards, every child is inside its parent, and no siblings overlap. Overlapping siblings are
@@ -20,7 +13,8 @@
    before, until the selection contains the whole root. It skips no level on the way, and one that's
    inside the root grows to exactly a node's span.
 6. Shrinking retraces the same steps, back to the very range that I started from.
-7. A range that's outside the tree never snaps to or covers a node.
+7. A range that's outside the tree never snaps to or covers a node. That includes one that only
+   meets the root at an end and isn't a cursor, even if there's an empty node there.
 8. Fitting takes any offsets, and always gives a tree that nests, with every node and no others,
    each with the value, parent and path that it was given.
 9. A tree that already nests comes back from fitting unchanged, and no change goes unreported.
@@ -30,6 +24,8 @@
     lies below another listed node.
 12. Every node that has text and is wholly inside the range is listed among them, or lies below one
     that is.
+13. With any preferences, no question takes time in proportion to the empty siblings that aren't in
+    its answer.
 
 ## Other rules
 - An empty node strictly inside a sibling overlaps it. One at a sibling's edge doesn't, and nor do

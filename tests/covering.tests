@@ -93,6 +93,12 @@ test "a range outside the tree doesn't cover an empty node at the root's end" {
   expect_paths(tree, 19, 25, [[2]], :include)
 }
 
+test "an only child that's empty at the root's end needs a range with some of the root's text" {
+  tree = tree_of(at(10, 20, [at(20, 20)]))
+  expect_paths(tree, 19, 25, [[0]], :include)
+  expect_paths(tree, 20, 25, [], :include)
+}
+
 test "an empty root is covered by a range across it or a cursor at it, and not from one side" {
   tree = tree_of(at(10, 10, [at(10, 10)]))
   empty = each(EmptyNodes.all)
