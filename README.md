@@ -154,11 +154,6 @@ to 5..20, so read what's selected from `selection.span` and not from the node.
 A `NodeId` only means something to the tree that it came from. Trees have no stamp, so in another it
 names some other node, or panics. Drop your ids when you parse the text again.
 
-A query does a few binary searches at each level, and steps through the siblings that it returns
-and any empty ones beside it. Among a million siblings, that's about a microsecond. There's no
-limit on depth. A Selection carries on from the node that it last grew to, so use one to walk to the
-root. A loop over `next_larger` would search from the top at each step.
-
 ## Preferences
 | Field | Case | What it chooses |
 |-|-|-|
@@ -178,6 +173,25 @@ sibling is snapped within that sibling. So `snap` leaves out the empty siblings 
 `covered_by` misses them too. With a statement at 2..8 and its missing `;` beside it at 8..8, they
 give both nodes for 1..8, but only the statement for 2..8. `largest_covered_by` does list such
 nodes, and gives both for either range.
+
+## Speed
+A query does a few binary searches at each level, and steps through the nodes that it returns. With
+any preferences, empty siblings that aren't in its answer cost it no more than other siblings do.
+For that, a node that has an empty child keeps a second list, of its children that have text.
+
+bench/main.stet measured these times for one query, about a cursor or a short range. Yours will
+depend on your machine.
+
+| Siblings | Each query beside the last | Scattered queries |
+|-|-|-|
+| A thousand | 0.05 to 0.15 microseconds | 0.1 to 0.4 microseconds |
+| A million | 0.1 to 0.7 microseconds | 2 to 10 microseconds |
+| A million, half or nearly all of them empty | Up to 0.7 microseconds | Up to 10 microseconds |
+
+Scattered queries are slower in a large tree, since its nodes don't fit in the processor's cache.
+
+There's no limit on depth. A Selection carries on from the node that it last grew to, so use one to
+walk to the root. A loop over `next_larger` would search from the top at each step.
 
 ## What's proved
 The proofs are checked for trees of Int, and most of them for Text too. They take it that memory
@@ -256,7 +270,9 @@ Those guards and loops also stop the release of a program that says `must not pa
 - The wording of an error, and how a Span prints.
 - That snapping a snapped range doesn't move it.
 - Trees that are a million nodes wide or deep, and that fitting one, growing to its root, or
-  listing what a range covers in it is quick. No limit on time or memory is proved.
+  listing what a range covers in it is quick.
+- That no query takes time in proportion to the empty siblings that aren't in its answer. No limit
+  on time or memory is proved.
 
 The claims could share a mistake with the code, so every query is also compared with a plain model,
 on all small trees and on generated ones. So are `Tree.of` and both ways of fitting, on sound trees
