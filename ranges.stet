@@ -186,7 +186,7 @@ fn Tree.children_reached(self, parent: NodeId, range: Span, empty: EmptyNodes) -
   }
 
   @children_touching(parent, range, empty)
-    .filter(child => { @span(child).is_empty() or @span(child).overlaps(range) })
+    .filter(child => @span(child).is_empty() or @span(child).overlaps(range))
 }
 
 fn Tree.siblings(self, take nodes: List<NodeId>) -> Siblings? {
