@@ -88,6 +88,8 @@ spec fn lists_children_with_text(
 }
 
 proof fn text_is_kept(nodes: [Node], siblings: [Sibling]) {
+  // The package is proved without this limit, but a program that imports it needs it.
+  require siblings.size <= Size.max_items()
   require are_in_order(nodes, siblings.map(it => it.id))
   require every it in siblings {
     it.id.index < nodes.size and it.span == nodes[it.id.index].span
