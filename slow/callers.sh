@@ -1,0 +1,13 @@
+#!/usr/bin/env bash
+# Releases a program for each question alone, and then for all of them together, with each way of
+# bringing a tree and four kinds of values.
+
+set -eu
+cd "$(dirname "$0")/.."
+. test/support/programs.sh
+
+for alone in "${questions[@]}"; do try_program texts Tree.of "$alone"; done
+
+for values in numbers texts cases records; do
+  for way in "${ways[@]}"; do try_program "$values" "$way" "${questions[@]}"; done
+done
