@@ -26,6 +26,9 @@
     that is.
 13. With any preferences, no question takes time in proportion to the empty siblings that aren't in
     its answer.
+14. If my function only does what README.md says never panics and always ends, my claims of that are
+    proved and my program is released, with no hints of my own. That holds whichever calls it makes,
+    however it brings its tree, and whatever its nodes' values are.
 
 ## Other rules
 - An empty node strictly inside a sibling overlaps it. One at a sibling's edge doesn't, and nor do

@@ -1,10 +1,17 @@
 # Writes programs that take README.md's advice on claims, and says what each should print. The root
-# is at 0..8 and has one child at 0..2, and each question is about 0..3.
+# is at 0..8 and has one child at 0..2, and each question is about 0..3, all counted from `origin`.
 
 . test/support/projects.sh
 
 ways=(Tree.of Tree.fit Builder FittingBuilder)
 questions=(node_at snap covered_by largest_covered_by next_larger grow_and_shrink)
+readings=(read_root read_node_at read_snap read_covered_by read_largest_covered_by read_next_larger)
+kinds_of_values=(numbers texts cases records floats optionals blanks lists maps trees frozen ranged)
+
+origin=0
+
+# Whether the function that brings the tree has claims too.
+claims_bringing=false
 
 # Sets `type`, a `value` of it, and any `declaration` that it needs.
 choose_values() {
@@ -16,6 +23,14 @@ choose_values() {
     records)
       type=Token value='Token { text: "ab", line: 1 }'
       declaration='data Token { text: Text, line: Int }' ;;
+    floats) type=F64 value=1.5 ;;
+    optionals) type='Text?' value=none ;;
+    blanks) type=Blank value='Blank {}' declaration='data Blank {}' ;;
+    lists) type='List<(Text, u8)>' value='[("ab", 1)]' ;;
+    maps) type='Map<Text, Int>' value='Map<Text, Int>()' ;;
+    trees) type=Sum value='Sum.both(:one, :one)' declaration='type Sum = one | both(Sum, Sum)' ;;
+    frozen) type='Frozen<Text>' value='Frozen<Text>.of("name")' ;;
+    ranged) type=Digit value=7 declaration='type Digit = Int where 0 <= it <= 9' ;;
   esac
 }
 
@@ -30,20 +45,42 @@ choose_question() {
   _ = selection.grow(tree, preference)
   _ = selection.shrink()
   selection.span' ;;
+    read_root) end=8 body="_ = (range, preference)
+  $(reading 'tree.root()')" ;;
+    read_node_at) end=2 body=$(reading 'try tree.node_at(range.start, preference)') ;;
+    read_snap | read_covered_by)
+      end=2 body=$(reading "try (try tree.${1#read_}(range, preference)).nodes.last()") ;;
+    read_largest_covered_by)
+      end=2 body=$(reading "try tree.${1#read_}(range, preference).last()") ;;
+    read_next_larger) end=8 body=$(reading 'try tree.next_larger(range, preference)') ;;
   esac
 }
 
-# Prints the lines that make `tree` in one of the ways.
+# Prints a body that reads all that's known of a node.
+reading() {
+  echo "node = $1
+  _ = (tree.value(node), tree.path(node), tree.parent(node), tree.children(node))
+  tree.span(node)"
+}
+
+# Prints a body that makes the tree in one of the ways.
 bringing() {
-  local field=
+  local field= root_end=$((origin + 8)) child_end=$((origin + 2))
   case $1 in Tree.fit | FittingBuilder) field=.tree ;; esac
+  if $claims_bringing; then
+    echo "  claim never panics"
+    case $1 in *Builder) echo "  claim terminates" ;; esac
+  fi
+
   case $1 in
-    Tree.*) echo "child = Syntax { kind: $value, start: 0, end: 2 }
-  parsed = Syntax { kind: $value, start: 0, end: 8, children: [child] }
-  tree = Tree<$type>${1#Tree}(parsed, it => (it.start, it.end), it => it.children, it => it.kind)$field" ;;
-    *Builder) echo "var builder = $1<$type>.new($value, 0, 8)
-  _ = builder.add(builder.root(), $value, 0, 2)
-  tree = builder.finish()$field" ;;
+    Tree.*) echo "
+  child = Syntax { kind: $value, start: $origin, end: $child_end }
+  parsed = Syntax { kind: $value, start: $origin, end: $root_end, children: [child] }
+  Tree<$type>${1#Tree}(parsed, it => (it.start, it.end), it => it.children, it => it.kind)$field" ;;
+    *Builder) echo "
+  var builder = $1<$type>.new($value, $origin, $root_end)
+  _ = builder.add(builder.root(), $value, $origin, $child_end)
+  builder.finish()$field" ;;
   esac
 }
 
@@ -55,7 +92,7 @@ try_program() {
   shift 2
   for question in "$@"; do
     choose_question "$question"
-    answers+=("0..$end")
+    answers+=("$origin..$((origin + end))")
     calls+="
   if $question(tree, range, preference) is some(span) { Console.print(\"{span}\") }"
     functions+="
@@ -68,14 +105,19 @@ fn $question(tree: Tree<$type>, range: Span, preference: Preference) -> Span? {
 "
   done
 
-  expect_released "import local/spantree { Builder, FittingBuilder, Preference, Selection, Span, Tree }
+  expect_released "\
+import local/spantree { Builder, FittingBuilder, Preference, Selection, Span, Tree }
 
 $declaration
 data Syntax { kind: $type, start: Int, end: Int, children: List<Syntax> = [] }
 $functions
+fn bring() -> Tree<$type> {
+$(bringing "$way")
+}
+
 fn main() {
-  $(bringing "$way")
-  range = Span.between(0, 3)
+  tree = bring()
+  range = Span.between($origin, $((origin + 3)))
   preference = Preference { boundary: :right, gap: :touching, empty: :skip }$calls
 }" "${answers[@]}"
 }
