@@ -77,6 +77,9 @@ spec fn is_cursor_choice(
   preference: Preference,
   choice: NodeId?,
 ) -> Bool {
+  // Every real offset passes this test. But a proof's Int has no limit, where Span.at's has one,
+  // and the prover doesn't infer that in every program that imports the package.
+  if offset < Int.min_value() or offset > Int.max_value() { return false }
   if parent.index >= nodes.size { return false }
   character = pointed_at(offset, preference.boundary)
   children = nodes[parent.index].children
