@@ -242,6 +242,7 @@ fn in_source_order(nodes: [Node], siblings: [NodeId]) -> List<Sibling> fails Nes
 
   prove unsorted.map(it => it.id) == siblings
   proof permutation_map(sorted, unsorted, it => it.id)
+  prove is_permutation(sorted.map(it => it.id), siblings)
   sorted
 }
 

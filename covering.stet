@@ -87,6 +87,8 @@ pub fn Tree.largest_covered_by(self, range: Span, preference: Preference) -> Lis
       }
 
       proof children_are_new(@nodes, rest, node, touching.reversed(), was_seen)
+      proof children_keep_the_order(@nodes, found, rest, node, touching)
+      proof children_leave_none_out(@nodes, found, rest, node, touching, range, preference.empty)
     }
   }
 

@@ -269,6 +269,18 @@ fn Tree.outer_children_at(self, parent: NodeId, offset: Int, side: Side) -> [Nod
 
   touching = @children_touching(parent, Span.at(offset), :include)
   proof inner_siblings_are_empty(@nodes, touching, offset)
+
+  // The second child from either end is empty, and beats all of those that are further in.
+  prove every at in 2..touching.size {
+    is_empty_at(@nodes, touching[1], offset)
+      and is_further_sibling(@nodes, touching[1], touching[at], :left)
+  }
+
+  prove every at in 0..touching.size - 2 {
+    is_empty_at(@nodes, touching[touching.size - 2], offset)
+      and is_further_sibling(@nodes, touching[touching.size - 2], touching[at], :right)
+  }
+
   if side is :left { touching.first_items(2) } else { touching.last_items(2) }
 }
 

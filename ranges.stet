@@ -67,6 +67,13 @@ pub fn Tree.snap(self, range: Span, preference: Preference) -> Siblings? {
     if @has(other) { root_contains(@nodes, other) }
   }
 
+  // Siblings share no text, so where the range is within one node, it reaches none of the others.
+  prove every a: NodeId, b: NodeId {
+    if @has(a) and @has(b) and a != b and @parent(a) == @parent(b) {
+      @span(a).end <= @span(b).start or @span(b).end <= @span(a).start
+    }
+  }
+
   // Cutting such a range down to the root could leave a cursor that the user never placed.
   if not range.is_empty() and not range.overlaps(@span(@root())) { return none }
 

@@ -74,6 +74,58 @@ proof fn where_largest_lie(nodes: [Node], top: NodeId, range: Span, empty: Empty
   }
 }
 
+// The children of the stack's top take its place, between the found nodes and the rest.
+proof fn children_keep_the_order(
+  nodes: [Node],
+  found: [NodeId],
+  rest: [NodeId],
+  top: NodeId,
+  children: [NodeId],
+) {
+  require is_linked(nodes), are_in_order(nodes, children)
+  require every child in children { nodes[child.index].parent == top }
+  require is_stacked(nodes, rest + [top], :left), are_all_left_of(nodes, found, rest + [top])
+
+  claim is_stacked(nodes, rest + children.reversed(), :left)
+  claim are_all_left_of(nodes, found, rest + children.reversed())
+
+  prove every child in children { is_within(nodes, child, top) }
+  prove are_all_left_of(nodes, found, children)
+  prove are_left_to_right(nodes, children)
+  prove are_all_left_of(nodes, children, rest)
+}
+
+// Of the children that could take its place, only those that count and touch the range are needed.
+proof fn children_leave_none_out(
+  nodes: [Node],
+  found: [NodeId],
+  rest: [NodeId],
+  top: NodeId,
+  children: [NodeId],
+  range: Span,
+  empty: EmptyNodes,
+) {
+  require is_linked(nodes), top.index < nodes.size, not is_inside(nodes, top, range)
+  require leaves_none_out(nodes, found, rest + [top], range, empty)
+  require every child in nodes[top.index].children {
+    span = nodes[child.index].span
+    if counts(span, empty) and span.touches(range) { children.has(child) }
+  }
+
+  claim leaves_none_out(nodes, found, rest + children.reversed(), range, empty)
+
+  where_largest_lie(nodes, top, range, empty)
+  prove every node: NodeId, child: NodeId {
+    if is_largest_inside(nodes, node, range, empty)
+        and nodes[top.index].children.has(child)
+        and is_within(nodes, node, child) {
+      children.has(child)
+    }
+  } by {
+    ancestor_contains(nodes, node, child)
+  }
+}
+
 proof fn further_is_apart(nodes: [Node], first: NodeId, second: NodeId) {
   require is_linked(nodes), first.index < nodes.size, second.index < nodes.size
   require is_further(nodes, first, second, :left)
