@@ -268,7 +268,6 @@ fn Tree.outer_children_at(self, parent: NodeId, offset: Int, side: Side) -> [Nod
   claim loses_no_child(@nodes, result, parent, offset, side)
 
   touching = @children_touching(parent, Span.at(offset), :include)
-  proof inner_siblings_are_empty(@nodes, touching, offset)
 
   // The second child from either end is empty, and beats all of those that are further in.
   prove every at in 2..touching.size {

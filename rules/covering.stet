@@ -89,10 +89,8 @@ proof fn children_keep_the_order(
   claim is_stacked(nodes, rest + children.reversed(), :left)
   claim are_all_left_of(nodes, found, rest + children.reversed())
 
-  prove every child in children { is_within(nodes, child, top) }
-  prove are_all_left_of(nodes, found, children)
-  prove are_left_to_right(nodes, children)
-  prove are_all_left_of(nodes, children, rest)
+  // A child is on the same side of those nodes as its parent is.
+  prove are_all_left_of(nodes, found, children), are_all_left_of(nodes, children, rest)
 }
 
 // Of the children that could take its place, only those that count and touch the range are needed.
@@ -115,6 +113,8 @@ proof fn children_leave_none_out(
   claim leaves_none_out(nodes, found, rest + children.reversed(), range, empty)
 
   where_largest_lie(nodes, top, range, empty)
+
+  // A child contains the nodes within it, so it counts and touches the range if one of them does.
   prove every node: NodeId, child: NodeId {
     if is_largest_inside(nodes, node, range, empty)
         and nodes[top.index].children.has(child)

@@ -82,13 +82,6 @@ spec fn loses_no_child(
   }
 }
 
-proof fn inner_siblings_are_empty(nodes: [Node], siblings: [NodeId], offset: Int) {
-  require are_in_order(nodes, siblings),
-    every it in siblings { is_around(nodes, it, offset, offset) }
-
-  claim every at in 1..siblings.size - 1 { is_empty_at(nodes, siblings[at], offset) }
-}
-
 proof fn within_chains(nodes: [Node], a: NodeId, b: NodeId, c: NodeId) {
   decreases a.index
 
