@@ -263,6 +263,8 @@ tree, and a cycle given to `Tree.of` or `Tree.fit`.
 
 Those guards and loops also stop the release of a program that says `must not panic` or
 `must terminate`. Write `claim never panics` and `claim terminates` on your own functions instead.
+Your project then proves the package's claims that yours rest on, for your own types, and needs no
+hints for that. From an empty cache, it takes about half a minute on four cores.
 
 ## What's only tested
 - That `Tree.of` and `Tree.fit` end on a real tree.
@@ -273,6 +275,8 @@ Those guards and loops also stop the release of a program that says `must not pa
   listing what a range covers in it is quick.
 - That no query takes time in proportion to the empty siblings that aren't in its answer. No limit
   on time or memory is proved.
+- That a program that takes the advice on claims above is proved and released, whichever calls it
+  makes, however it brings its tree, and whatever its values are.
 
 The claims could share a mistake with the code, so every query is also compared with a plain model,
 on all small trees and on generated ones. So are `Tree.of` and both ways of fitting, on sound trees
@@ -282,3 +286,18 @@ and on broken ones.
 - A Span's start is no greater than its end. `Span.between` takes its ends in either order.
 - A `NodeId` is within the size of the tree or builder that it's given to. That doesn't catch every
   id from another tree.
+
+## Changing the package
+A program that imports the package proves its claims again, and that can fail even if `stet prove`
+passes here and `stet prove deps` passes there. So these scripts make new projects that add the
+package, and prove, release and run each one from an empty cache.
+
+| Script | Its programs | When to run it |
+|-|-|-|
+| test/readme_caller.sh | The first example, with a function that has claims | `stet test --scripts` runs it |
+| slow/callers.sh | Each question alone, and all six with each way of bringing a tree | By hand, in about 15 minutes |
+| slow/drawn_callers.sh | Drawn calls, with twelve kinds of values and offsets at both ends of Int | By hand, in about 7 minutes |
+
+Run the two in slow/ before you ship a change to the package's code, claims or proof steps,
+including one by `stet prove --prune`, and after you move to a new version of Stet. They need bash,
+and no arguments. To repeat a draw, give slow/drawn_callers.sh the seed that it printed.
