@@ -1,10 +1,6 @@
 import spantree { EmptyNodes, Preference, Span, Tree }
 import ./model { Row, Stroke }
-import ./samples { Syntax, fit, node, tree_of }
-
-fn at(start: Int, end: Int, take children: List<Syntax> = []) -> Syntax {
-  node("{start}..{end}", start, end, children)
-}
+import ./samples { at, fit, tree_of }
 
 // f(a+b, cd); g(x)
 fn two_calls() -> Tree<Text> {
@@ -118,12 +114,10 @@ test "a range can run from the least Int to the greatest" {
 
 fn expect_model_answers(rows: [Row], preference: Preference) {
   tree = model.tree_of(rows)
-  for start in -2..=rows[0].end + 2 {
-    for end in start..=rows[0].end + 2 {
-      found = tree.largest_covered_by(Span { start, end }, preference)
-      expected = model.largest_covered_by(rows, start, end, preference.empty)
-      expect found.map(id => rows[tree.value(id)]) == expected
-    }
+  for range in model.every_range(rows) {
+    found = tree.largest_covered_by(range, preference)
+    expected = model.largest_covered_by(rows, range.start, range.end, preference.empty)
+    expect found.map(id => rows[tree.value(id)]) == expected
   }
 }
 

@@ -1,13 +1,8 @@
 import spantree { Fitted, FittingBuilder, NodeId, Offender, Preference, Selection, Span, Tree }
-import ./samples { Syntax, fit, node, tree_of }
+import ./samples { Syntax, at, fit, tree_of }
 
 const left = Preference { boundary: :left, gap: :parent, empty: :include }
 const right = Preference { ..left, boundary: :right }
-
-// A node whose value is the offsets that it was given.
-fn at(start: Int, end: Int, take children: List<Syntax> = []) -> Syntax {
-  node("{start}..{end}", start, end, children)
-}
 
 fn add_children(edit builder: FittingBuilder<Text>, parent: NodeId, syntax: Syntax) {
   for child in syntax.children {

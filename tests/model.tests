@@ -38,6 +38,16 @@ pub fn every_tree(stroke_count: Size) -> List<List<Row>> {
   Set.of(drawings.map(strokes => rows_of(strokes))).keys()
 }
 
+// Returns every range and cursor in a tree, and up to two offsets beyond each of its ends.
+pub fn every_range(rows: [Row]) -> List<Span> {
+  var ranges = List<Span>()
+  for start in -2..=rows[0].end + 2 {
+    for end in start..=rows[0].end + 2 { ranges.push(Span { start, end }) }
+  }
+
+  ranges
+}
+
 pub fn every_preference() -> List<Preference> {
   Side.all.flat_map(boundary => {
     Gap.all.flat_map(gap => EmptyNodes.all.map(empty => Preference { boundary, gap, empty }))

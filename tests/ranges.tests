@@ -1,8 +1,6 @@
 import spantree { EmptyNodes, Gap, Preference, Siblings, Span, Tree }
 import ./model { Row, Stroke }
-import ./samples { call, node, sentence, tree_of }
-
-const plain = Preference { boundary: :right, gap: :parent, empty: :skip }
+import ./samples { call, node, plain, sentence, tree_of }
 
 fn describe(tree: Tree<Text>, found: Siblings?) -> Text {
   siblings = found else return "nothing"
@@ -128,19 +126,13 @@ fn extent(rows: [Row]) -> Span? {
 
 fn expect_model_ranges(rows: [Row], preference: Preference) {
   tree = model.tree_of(rows)
-  for start in -2..=rows[0].end + 2 {
-    for end in start..=rows[0].end + 2 {
-      range = Span { start, end }
-      reached = model.snap(rows, start, end, preference)
-      whole = reached.filter(row => start <= row.start and row.end <= end)
-      checks = [
-        (tree.snap(range, preference), reached),
-        (tree.covered_by(range, preference), whole),
-      ]
-      for (found, expected) in checks {
-        expect (found?.nodes else []).map(node => rows[tree.value(node)]) == expected
-        expect found?.span == extent(expected)
-      }
+  for range in model.every_range(rows) {
+    reached = model.snap(rows, range.start, range.end, preference)
+    whole = reached.filter(row => range.start <= row.start and row.end <= range.end)
+    checks = [(tree.snap(range, preference), reached), (tree.covered_by(range, preference), whole)]
+    for (found, expected) in checks {
+      expect (found?.nodes else []).map(node => rows[tree.value(node)]) == expected
+      expect found?.span == extent(expected)
     }
   }
 }

@@ -1,11 +1,18 @@
-// Trees that several test files use.
+// The trees and the preference that several test files use.
 
-import spantree { Fitted, Tree }
+import spantree { Fitted, Preference, Tree }
+
+pub const plain = Preference { boundary: :right, gap: :parent, empty: :skip }
 
 pub data Syntax { name: Text, start: Int, end: Int, children: List<Syntax> }
 
 pub fn node(name: Str, start: Int, end: Int, take children: List<Syntax> = []) -> Syntax {
   Syntax { name, start, end, children }
+}
+
+// A node whose value is the offsets that it was given.
+pub fn at(start: Int, end: Int, take children: List<Syntax> = []) -> Syntax {
+  node("{start}..{end}", start, end, children)
 }
 
 pub fn tree_of(root: Syntax) -> Tree<Text> {

@@ -1,8 +1,6 @@
 import spantree { EmptyNodes, Gap, Preference, Selection, Side, Span, Tree }
 import ./model { Row, Stroke }
-import ./samples { call, node, sentence, tree_of }
-
-const plain = Preference { boundary: :right, gap: :parent, empty: :skip }
+import ./samples { call, node, plain, sentence, tree_of }
 
 fn growth(tree: Tree<Text>, start: Span, preference: Preference = plain) -> Text {
   var selection = Selection.new(start), names = List<Text>()
@@ -107,12 +105,10 @@ fn expect_round_trip(rows: [Row], tree: Tree<Int>, start: Span, preference: Pref
 
 fn expect_round_trips(rows: [Row], preference: Preference) {
   tree = model.tree_of(rows)
-  for start in -2..=rows[0].end + 2 {
-    for end in start..=rows[0].end + 2 {
-      expect tree.next_larger(Span { start, end }, preference).map(found => rows[tree.value(found)])
-        == model.next_larger(rows, start, end, preference)
-      expect_round_trip(rows, tree, Span { start, end }, preference)
-    }
+  for range in model.every_range(rows) {
+    expect tree.next_larger(range, preference).map(found => rows[tree.value(found)])
+      == model.next_larger(rows, range.start, range.end, preference)
+    expect_round_trip(rows, tree, range, preference)
   }
 }
 
