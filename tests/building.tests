@@ -1,5 +1,5 @@
 import spantree { Builder, NodeId, Offender, Span, Tree }
-import ./samples { call, node, tree_of }
+import ./samples { at, call, node, tree_of }
 
 // Builds a root at 0..10 with these children, whose values count up from 1.
 fn root_with(children: [(Int, Int)]) -> Tree<Int> {
@@ -107,6 +107,16 @@ test "a bad node deep in a nested tree is named by its whole path" {
     Offender { path: [0, 1], start: 6, end: 9 },
     Offender { path: [0], start: 2, end: 8 },
   )
+}
+
+test "a node outside its parent is reported ahead of an overlap that's earlier in the text" {
+  (end, expected) = each(
+    (19, "node [2, 0] at 17..19 reaches outside its parent [2] at 12..18"),
+    (18, "siblings [0] at 0..6 and [1] at 4..10 overlap"),
+  )
+
+  given = at(0, 20, [at(0, 6), at(4, 10), at(12, 18, [at(17, end)])])
+  expect tree_of(given) fails error and "{error}" == expected
 }
 
 test "a node's id can be a key" {

@@ -113,7 +113,7 @@ test "a range can run from the least Int to the greatest" {
 }
 
 fn expect_model_answers(rows: [Row], preference: Preference) {
-  tree = model.tree_of(rows)
+  tree = model.real_tree(rows)
   for range in model.every_range(rows) {
     found = tree.largest_covered_by(range, preference)
     expected = model.largest_covered_by(rows, range.start, range.end, preference.empty)

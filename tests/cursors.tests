@@ -1,6 +1,6 @@
 import spantree { EmptyNodes, Gap, Preference, Side, Tree }
 import ./model { Row, Stroke }
-import ./samples { call, node, tree_of }
+import ./samples { call, node, tree_of, with_gaps }
 
 fn name_at(tree: Tree<Text>, offset: Int, boundary: Side, gap: Gap, empty: EmptyNodes) -> Text? {
   copy tree.value(try tree.node_at(offset, Preference { boundary, gap, empty }))
@@ -24,6 +24,13 @@ test "in a gap, the gap preference decides" {
   expect name_at(call(), 9, :right, :previous, :skip) == "b"
   expect name_at(call(), 9, :right, :next, :skip) == "cd"
   expect name_at(call(), 9, :right, :nearest, :skip) == "b"
+}
+
+test "before the first child or after the last, the parent stands in for a missing neighbor" {
+  expect name_at(with_gaps(), 1, :right, :previous, :skip) == "0..20"
+  expect name_at(with_gaps(), 1, :right, :next, :skip) == "2..5"
+  expect name_at(with_gaps(), 17, :right, :previous, :skip) == "11..12"
+  expect name_at(with_gaps(), 17, :right, :next, :skip) == "0..20"
 }
 
 test "in the middle of a gap, the side settles the tie" {
@@ -68,7 +75,7 @@ test "offsets can be as far apart as Ints go" {
 }
 
 fn expect_model_cursors(rows: [Row]) {
-  tree = model.tree_of(rows)
+  tree = model.real_tree(rows)
   for preference in model.every_preference() {
     for offset in -1..=rows[0].end + 1 {
       found = tree.node_at(offset, preference).map(it => rows[tree.value(it)])

@@ -1,5 +1,8 @@
+import random
 import spantree { Fitted, FittingBuilder, NodeId, Offender, Preference, Selection, Span, Tree }
-import ./samples { Syntax, at, fit, tree_of }
+import ./fitting_model { Entry, child_places, entries_of, fitted_entries, is_below }
+import ./model { Stroke }
+import ./samples { Syntax, at, fit, node, plain, tree_of }
 
 const left = Preference { boundary: :left, gap: :parent, empty: :include }
 const right = Preference { ..left, boundary: :right }
@@ -18,9 +21,9 @@ fn fit_by_builder(root: Syntax) -> Fitted<Text> {
 }
 
 // Reads a tree back, with its children in the order given.
-fn syntax_of(tree: Tree<Text>, id: NodeId) -> Syntax {
+fn syntax_of_tree(tree: Tree<Text>, id: NodeId) -> Syntax {
   children = tree.children(id).sorted_by(child => tree.path(child))
-  at(tree.span(id).start, tree.span(id).end, children.map(child => syntax_of(tree, child)))
+  at(tree.span(id).start, tree.span(id).end, children.map(child => syntax_of_tree(tree, child)))
 }
 
 // Tries both ways of bringing a tree. The fitted spans are given again too, and then mustn't move.
@@ -33,7 +36,7 @@ fn expect_fit(given: Syntax, expected: Syntax, changed: [List<Int>]) {
 
 fn expect_result(fitted: Fitted<Text>, expected: Syntax, changed: [List<Int>]) {
   Fitted { tree, report } = fitted
-  expect syntax_of(tree, tree.root()) == expected
+  expect syntax_of_tree(tree, tree.root()) == expected
   expect report.map(change => tree.path(change.node)) == changed
   for change in report {
     expect "{change.given_start}..{change.given_end}" == tree.value(change.node)
@@ -125,6 +128,16 @@ test "backwards and empty nodes are moved, and widen nothing" {
   expect_fit(at(9, 3), at(9, 9), changed: [[]])
 }
 
+test "a backwards node widens to its children, and is reported as it was given" {
+  children: List<Syntax> = [at(6, 9), at(11, 15)]
+  given = at(0, 20, [at(0, 4), at(15, 6, children)])
+  expect_fit(given, at(0, 20, [at(0, 4), at(6, 15, children)]), changed: [[1]])
+
+  Fitted { tree, report } = each(fit(given), fit_by_builder(given))
+  expect report.map(change => (change.given_start, change.given_end)) == [(15, 6)]
+  expect tree.node_at(10, plain) is some(found) and tree.path(found) == [1]
+}
+
 test "a tree that nests is unchanged" {
   given = at(0, 8, [at(5, 7), at(2, 2), at(0, 2), at(2, 2)])
   expect_fit(given, given, changed: [])
@@ -147,4 +160,86 @@ test "a fitting builder's ids work in the fitted tree" {
   expect tree.value(function) == "function" and tree.span(function) == Span.between(10, 30)
   expect tree.children(tree.root()) == [header, function]
   expect tree.parent(decorator) == function and tree.path(decorator) == [0, 0]
+}
+
+fn syntax_of_entries(entries: [Entry], entry: Entry) -> Syntax {
+  node(
+    "{entry.path}",
+    entry.start,
+    entry.end,
+    child_places(entries, entry).map(at => syntax_of_entries(entries, entries[at])),
+  )
+}
+
+// Adds the nodes in the order of the entries, which needn't be the order of their paths.
+fn fit_in_listed_order(entries: [Entry]) -> Fitted<Text> {
+  var builder = FittingBuilder<Text>.new("[]", entries[0].start, entries[0].end)
+  var ids: List<NodeId> = [builder.root()]
+  for entry in entries[1..] {
+    parent = entries.find_last_where(it => is_below(entry, it)) else panic("it isn't the root")
+    ids.push(builder.add(ids[parent], "{entry.path}", entry.start, entry.end))
+  }
+
+  fitted = builder.finish()
+  for at, id in ids { expect fitted.tree.path(id) == entries[at].path }
+  fitted
+}
+
+fn expect_model_fit(given: [Entry]) {
+  expected = fitted_entries(given).sorted_by(entry => entry.path)
+  changed = given.filter(entry => not expected.has(entry)).sorted_by(entry => entry.path)
+  for fitted in [fit(syntax_of_entries(given, given[0])), fit_in_listed_order(given)] {
+    Fitted { tree, report } = fitted
+    var found = List<Entry>(), pending: List<NodeId> = [tree.root()]
+    while pending.pop() is some(id) {
+      expect tree.value(id) == "{tree.path(id)}"
+      found.push(Entry { path: tree.path(id), start: tree.span(id).start, end: tree.span(id).end })
+
+      below = tree.children(id)
+      expect below == below.sorted_by(it => (tree.span(it).start, tree.span(it).end, tree.path(it)))
+      pending.extend(below)
+    }
+
+    expect found.sorted_by(entry => entry.path) == expected
+    expect changed == report.map(it => {
+      Entry { path: tree.path(it.node), start: it.given_start, end: it.given_end }
+    })
+  }
+}
+
+test "every tree of three nodes is fitted as the model says" {
+  spans = List.filled_by(16, code => (code / 4, code % 4))
+  for root in spans {
+    for a in spans {
+      for b in spans {
+        for parent in 0..2 {
+          expect_model_fit(entries_of(root, [(0, a.0, a.1), (parent, b.0, b.1)]))
+        }
+      }
+    }
+  }
+}
+
+// Few offsets make for ties, and many leave gaps to widen into.
+test "generated trees are fitted as the model says" (seed: u64) {
+  var rng = random.new(seed)
+  for width in [3, 6, 12, 40] {
+    for size in [3, 5, 8, 14, 30] {
+      additions =
+        List.filled_by(size, at => (rng.below(at + 1), rng.below(width), rng.below(width)))
+      expect_model_fit(entries_of((rng.below(width), rng.below(width)), additions))
+    }
+  }
+}
+
+test "many siblings that tie are fitted as the model says" {
+  expect_model_fit(entries_of((1, 5), List.filled_by(200, at => (0, at * 7 % 5, at * 3 % 7))))
+}
+
+test "a generated tree that nests is unchanged" (strokes: List<Stroke>) {
+  rows = model.rows_of(strokes)
+  additions = rows.filter_map(row => row.parent.map(parent => (parent, row.start, row.end)))
+  given = entries_of((rows[0].start, rows[0].end), additions)
+  expect fitted_entries(given) == given
+  expect_model_fit(given)
 }

@@ -56,7 +56,7 @@ pub fn every_preference() -> List<Preference> {
 
 // Builds the real tree, with each row's number as its value. Siblings with text are given
 // backwards, ahead of the empty ones, to show that their order decides nothing.
-pub fn tree_of(rows: [Row]) -> Tree<Int> {
+pub fn real_tree(rows: [Row]) -> Tree<Int> {
   var builder = Builder<Int>.new(0, rows[0].start, rows[0].end)
   var ids = Map<Int, NodeId>()
   ids[0] = builder.root()

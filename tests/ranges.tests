@@ -1,6 +1,6 @@
-import spantree { EmptyNodes, Gap, Preference, Siblings, Span, Tree }
+import spantree { EmptyNodes, Gap, Preference, Siblings, Side, Span, Tree }
 import ./model { Row, Stroke }
-import ./samples { call, node, plain, sentence, tree_of }
+import ./samples { call, node, plain, sentence, tree_of, with_gaps, with_shared_span }
 
 fn describe(tree: Tree<Text>, found: Siblings?) -> Text {
   siblings = found else return "nothing"
@@ -42,6 +42,18 @@ test "a range in a gap goes by the gap preference" {
   expect snapped(11, 12) == "arguments at 3..16"
   expect snapped(11, 12, Preference { ..plain, gap: :previous }) == "sum at 4..7"
   expect snapped(11, 12, Preference { ..plain, gap: each(Gap.next, Gap.nearest) }) == "cd at 13..15"
+}
+
+test "the side settles a tie for a range in a gap, which covers nothing" {
+  tree = with_gaps()
+  (boundary, neighbor) = each((Side.left, "2..5 at 2..5"), (Side.right, "9..14 at 9..14"))
+  touching = Preference { ..plain, boundary, gap: :touching }
+  nearest = Preference { ..touching, gap: :nearest }
+  expect snapped(5, 9, touching, tree) == neighbor
+  expect snapped(6, 8, nearest, tree) == neighbor
+  expect snapped(6, 8, touching, tree) == "0..20 at 0..20"
+  expect covered(5, 9, touching, tree) == "nothing"
+  expect covered(6, 8, each(nearest, touching), tree) == "nothing"
 }
 
 test "an included empty node counts even at the range's edge" {
@@ -120,12 +132,20 @@ test "a range that cuts two siblings covers nothing inside them" {
   expect covered(2, 8) == "nothing"
 }
 
+test "of nodes that share a span, only that very range covers the deepest" {
+  tree = with_shared_span()
+  expect tree.covered_by(Span.between(6, 10), plain) is some(exact)
+    and exact.nodes.map(id => tree.path(id)) == [[0, 0]]
+  expect tree.covered_by(Span.between(5, 10), plain) is some(wider)
+    and wider.nodes.map(id => tree.path(id)) == [[0]]
+}
+
 fn extent(rows: [Row]) -> Span? {
   Span.between(try rows.map(row => row.start).min(), try rows.map(row => row.end).max())
 }
 
 fn expect_model_ranges(rows: [Row], preference: Preference) {
-  tree = model.tree_of(rows)
+  tree = model.real_tree(rows)
   for range in model.every_range(rows) {
     reached = model.snap(rows, range.start, range.end, preference)
     whole = reached.filter(row => range.start <= row.start and row.end <= range.end)
@@ -145,7 +165,7 @@ test "every range in every small tree agrees with the model" {
 
 test "snapping a snapped range doesn't move it" (strokes: List<Stroke>, preference: Preference) {
   rows = model.rows_of(strokes)
-  tree = model.tree_of(rows)
+  tree = model.real_tree(rows)
   for start in 0..=rows[0].end {
     for end in start..=rows[0].end {
       once = try tree.snap(Span { start, end }, preference)

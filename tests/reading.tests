@@ -56,11 +56,16 @@ fn expect_read_or_refused(root: Syntax) {
 }
 
 // Each node's children are listed in an order that depends on the seed.
-fn nested(rows: [Row], row: Row, seed: u8) -> Syntax {
+fn shuffled_syntax(rows: [Row], row: Row, seed: u8) -> Syntax {
   children = rows
     .filter(child => child.parent == row.number)
     .sorted_by(child => child.number * Int(seed) % 7)
-  node("{row.number}", row.start, row.end, children.map(child => nested(rows, child, seed)))
+  node(
+    "{row.number}",
+    row.start,
+    row.end,
+    children.map(child => shuffled_syntax(rows, child, seed)),
+  )
 }
 
 test "every small tree is read or refused rightly, whichever offset is moved by one" {
@@ -70,7 +75,7 @@ test "every small tree is read or refused rightly, whichever offset is moved by 
         var rows = copy whole
         rows[at].start += start_moved
         rows[at].end += end_moved
-        for seed in [u8(0), 3, 6] { expect_read_or_refused(nested(rows, rows[0], seed)) }
+        for seed in [u8(0), 3, 6] { expect_read_or_refused(shuffled_syntax(rows, rows[0], seed)) }
       }
     }
   }
@@ -78,7 +83,7 @@ test "every small tree is read or refused rightly, whichever offset is moved by 
 
 test "a generated tree that nests is read as it was given" (strokes: List<Stroke>, seed: u8) {
   rows = model.rows_of(strokes)
-  root = nested(rows, rows[0], seed)
+  root = shuffled_syntax(rows, rows[0], seed)
   tree = tree_of(root)
   expect_same_tree(tree, tree.root(), root, [])
 }

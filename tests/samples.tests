@@ -37,3 +37,11 @@ pub fn call() -> Tree<Text> {
 pub fn sentence() -> Tree<Text> {
   tree_of(node("sentence", 10, 20, [node("first", 10, 14), node("last", 16, 20)]))
 }
+
+// The root has a gap before, between and after its children, and the second child ends in one.
+pub fn with_gaps() -> Tree<Text> {
+  tree_of(at(0, 20, [at(2, 5), at(9, 14, [at(9, 10), at(11, 12)])]))
+}
+
+// [0] and [0, 0] are both at 6..10.
+pub fn with_shared_span() -> Tree<Text> { tree_of(at(0, 12, [at(6, 10, [at(6, 10, [at(6, 8)])])])) }

@@ -1,6 +1,6 @@
 import spantree { EmptyNodes, Gap, Preference, Selection, Side, Span, Tree }
 import ./model { Row, Stroke }
-import ./samples { call, node, plain, sentence, tree_of }
+import ./samples { at, call, node, plain, sentence, tree_of, with_shared_span }
 
 fn growth(tree: Tree<Text>, start: Span, preference: Preference = plain) -> Text {
   var selection = Selection.new(start), names = List<Text>()
@@ -42,6 +42,12 @@ test "nodes that share a span are one step" {
   statement = node("statement", 0, 3, [node("expression", 0, 3, [node("name", 0, 3)])])
   tree = tree_of(node("file", 0, 4, [node("block", 0, 4, [statement])]))
   expect growth(tree, Span.between(1, 2)) == "name block"
+}
+
+test "the next larger node is the deepest of those that share a span, and then passes them all" {
+  tree = with_shared_span()
+  expect tree.next_larger(Span.between(6, 8), plain) is some(found) and tree.path(found) == [0, 0]
+  expect tree.next_larger(Span.between(6, 10), plain) == tree.root()
 }
 
 test "a cursor that points past the root's edge grows to the node that the gap preference names" {
@@ -87,6 +93,26 @@ test "growth stops once the selection contains the root" {
   expect steps_from(sentence(), 11, 12, preference) == "first 10..14, sentence 10..20"
 }
 
+test "a cursor at either end of Int takes in the root, in one step" {
+  (tree, low, high) = (tree_of(node("root", 10, 20)), Int.min_value(), Int.max_value())
+  expect steps_from(tree, low, low, plain) == "root -9223372036854775808..20"
+  expect steps_from(tree, high, high, plain) == "root 10..9223372036854775807"
+}
+
+test "a selection that has shrunk back to its cursor is as good as new" {
+  tree = tree_of(at(0, 10, [at(0, 5), at(5, 10)]))
+  var selection = Selection.new(Span.at(5))
+  expect selection.grow(tree, plain) is not none and selection.span == Span.between(5, 10)
+  expect selection.grow(tree, plain) is not none and selection.span == Span.between(0, 10)
+  expect selection.shrink() and selection.span == Span.between(5, 10)
+  expect selection.shrink() and selection.span == Span.at(5)
+
+  left = Preference { ..plain, boundary: :left }
+  expect selection.grow(tree, left) is not none and selection.span == Span.between(0, 5)
+  expect selection.shrink() and selection.span == Span.at(5)
+  expect not selection.shrink() and selection == Selection.new(Span.at(5))
+}
+
 // Grows as far as the model does, and then shrinks all the way back.
 fn expect_round_trip(rows: [Row], tree: Tree<Int>, start: Span, preference: Preference) {
   var selection = Selection.new(start), trail = List<Span>()
@@ -104,7 +130,7 @@ fn expect_round_trip(rows: [Row], tree: Tree<Int>, start: Span, preference: Pref
 }
 
 fn expect_round_trips(rows: [Row], preference: Preference) {
-  tree = model.tree_of(rows)
+  tree = model.real_tree(rows)
   for range in model.every_range(rows) {
     expect tree.next_larger(range, preference).map(found => rows[tree.value(found)])
       == model.next_larger(rows, range.start, range.end, preference)
@@ -150,7 +176,7 @@ test "a selection grows by the tree that it's given, whichever it grew in before
   steps: List<(Bool, Command)>,
 ) {
   versions = [model.rows_of(first), model.rows_of(second)]
-  trees = versions.map(rows => model.tree_of(rows))
+  trees = versions.map(rows => model.real_tree(rows))
   var selection = Selection.new(Span.at(Int(offset) % (versions[0][0].end + 1)))
   for (is_second, command) in steps {
     at = if is_second { 1 } else { 0 }
