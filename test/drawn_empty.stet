@@ -5,6 +5,7 @@
 import hint
 import random { Rng }
 import spantree { Builder, EmptyNodes, Gap, NodeId, Preference, Selection, Side, Span, Tree }
+import ./support/checks { TooSlow }
 
 const tree_count = 60
 const ranges_per_tree = 150
@@ -24,8 +25,6 @@ type Piece = word | space | heap | spread | open | close
 
 // A row's parent is the place of an earlier row. The first row is the root.
 data Row { parent: Int, start: Int, end: Int }
-
-data TooSlow { question: Question, range: Span, preference: Preference, pieces: List<Piece> }
 
 fn pick<T: Copy>(edit rng: Rng, choices: [T]) -> T { choices[rng.below(choices.size)] }
 
@@ -130,7 +129,7 @@ fn main() {
 
       for question in Question.all {
         if not is_quick(limit, () => ask(tree, question, range, preference)) {
-          fail TooSlow { question, range, preference, pieces }
+          fail TooSlow { check: "{question} of {range} in {pieces}, with {preference}", limit }
         }
       }
     }

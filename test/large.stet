@@ -2,6 +2,7 @@
 // or a walk that starts again from the root at each step.
 
 import spantree { Builder, Preference, Selection, Span, Tree }
+import ./support/checks { confirm, confirm_steps }
 
 const node_count = 1_000_000
 const preference = Preference { boundary: :right, gap: :nearest, empty: :include }
@@ -10,12 +11,6 @@ const preference = Preference { boundary: :right, gap: :nearest, empty: :include
 const patience = 20s
 
 data Nested { start: Int, end: Int, children: List<Nested> }
-data WrongAnswer { query: Text }
-data TooSlow { steps_done: Int }
-
-fn confirm(query: Str, is_right: Bool) {
-  if not is_right { fail WrongAnswer { query } }
-}
 
 // Words of two characters with a space after each, given in a scattered order.
 fn try_wide_tree() {
@@ -52,11 +47,9 @@ fn try_deep_tree() {
   confirm("snap", tree.snap(Span.between(0, 2), preference)?.span == Span.between(-1, 1))
 
   var selection = Selection.new(Span.at(0))
-  deadline = Clock.monotonic() + patience
-  for level in 1..=node_count {
-    confirm("grow", selection.grow(tree, preference) is some(node) and tree.value(node) == level)
-    if Clock.monotonic() > deadline { fail TooSlow { steps_done: level } }
-  }
+  confirm_steps("growing through brackets", patience, node_count, step => {
+    selection.grow(tree, preference) is some(node) and tree.value(node) == step + 1
+  })
 }
 
 // Each level is wider than the one inside it by `before` and `after`, where it has a leaf. It's
@@ -96,16 +89,18 @@ fn try_walks() {
 // Goes to the root and back. After each new level on the way up, it shrinks and grows again.
 fn walk(tree: Tree<Int>, levels: Int, start: Span, steps_back: Int) {
   var selection = Selection.new(start)
-  deadline = Clock.monotonic() + patience
-  for level in 0..=levels {
+  confirm_steps("walking from {start}, {steps_back} back", patience, levels + 1, level => {
     lowest = max(level - steps_back, 0)
-    for _ in lowest..level { confirm("shrink", selection.shrink()) }
-    for next in lowest..=level {
-      confirm("grow", selection.grow(tree, preference) is some(node) and tree.value(node) == next)
+    for _ in lowest..level {
+      if not selection.shrink() { return false }
     }
 
-    if Clock.monotonic() > deadline { fail TooSlow { steps_done: level } }
-  }
+    for next in lowest..=level {
+      if selection.grow(tree, preference).map(node => tree.value(node)) != next { return false }
+    }
+
+    true
+  })
 
   confirm("grow", selection.grow(tree, preference) is none)
   for _ in 0..=levels { confirm("shrink", selection.shrink()) }
@@ -113,11 +108,7 @@ fn walk(tree: Tree<Int>, levels: Int, start: Span, steps_back: Int) {
 }
 
 fn main() {
-  start = Clock.monotonic()
   try_wide_tree()
-  wide = Clock.monotonic()
   try_walks()
-  walks = Clock.monotonic()
   try_deep_tree()
-  Console.print("wide: {wide - start}, walks: {walks - wide}, deep: {Clock.monotonic() - walks}")
 }

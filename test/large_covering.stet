@@ -2,6 +2,7 @@
 // siblings, or a search for empty nodes when they're skipped.
 
 import spantree { Builder, EmptyNodes, Preference, Span, Tree }
+import ./support/checks { confirm, confirm_steps }
 
 const node_count = 1_000_000
 const repeats = 100_000
@@ -9,23 +10,9 @@ const repeats = 100_000
 // Each batch of questions takes well under a second, or minutes if each one scans the tree.
 const patience = 10s
 
-data WrongAnswer { range: Span }
-data TooSlow { shape: Text }
-
-fn confirm(tree: Tree<Int>, start: Int, end: Int, empty: EmptyNodes, values: [Int]) {
-  range = Span { start, end }
-  found = tree.largest_covered_by(range, Preference { boundary: :right, gap: :nearest, empty })
-  if found.map(node => tree.value(node)) != values { fail WrongAnswer { range } }
-}
-
-fn timed(shape: Str, count: Int, ask: fn(Int) fails WrongAnswer) {
-  start = Clock.monotonic()
-  for n in 0..count {
-    ask(n)
-    if Clock.monotonic() - start > patience { fail TooSlow { shape } }
-  }
-
-  Console.print("{shape}: {Clock.monotonic() - start}")
+fn covers(tree: Tree<Int>, start: Int, end: Int, empty: EmptyNodes, values: [Int]) -> Bool {
+  preference = Preference { boundary: :right, gap: :nearest, empty }
+  tree.largest_covered_by(Span { start, end }, preference).map(node => tree.value(node)) == values
 }
 
 // Words of two characters with a space after each.
@@ -37,14 +24,19 @@ fn try_wide_tree() {
 
   tree = builder.finish()
   for empty in EmptyNodes.all {
-    confirm(tree, 4, 11, empty, [2, 3])
-    timed("wide, short ranges", repeats, n => {
+    confirm("wide, two words", covers(tree, 4, 11, empty, [2, 3]))
+    confirm_steps("wide, short ranges", patience, repeats, n => {
       word = n * 7919 % (node_count - 2)
-      confirm(tree, 3 * word + 1, 3 * word + 8, empty, [word + 1, word + 2])
+      covers(tree, 3 * word + 1, 3 * word + 8, empty, [word + 1, word + 2])
     })
 
     all_words = List.filled_by(node_count, word => word)
-    timed("wide, every word", 1, _ => confirm(tree, 0, 3 * node_count - 1, empty, all_words))
+    confirm_steps(
+      "wide, every word",
+      patience,
+      1,
+      _ => covers(tree, 0, 3 * node_count - 1, empty, all_words),
+    )
   }
 }
 
@@ -58,7 +50,9 @@ fn try_deep_tree() {
 
   tree = builder.finish()
   for empty in EmptyNodes.all {
-    timed("deep", 1, _ => confirm(tree, 999_998, 1_000_001, empty, [node_count - 1]))
+    confirm_steps("deep", patience, 1, _ => covers(tree, 999_998, 1_000_001, empty, [
+      node_count - 1,
+    ]))
   }
 }
 
@@ -70,13 +64,12 @@ fn try_empty_nodes() {
   for n in 0..node_count { _ = builder.add(first, n, 5, 5) }
 
   tree = builder.finish()
-  timed("empty nodes, skipped", repeats, _ => {
-    confirm(tree, 5, 9, :skip, [-3])
-    confirm(tree, 5, 5, :skip, [])
+  confirm_steps("empty nodes, skipped", patience, repeats, _ => {
+    covers(tree, 5, 9, :skip, [-3]) and covers(tree, 5, 5, :skip, [])
   })
 
   all_empty = List.filled_by(node_count, n => n)
-  timed("empty nodes, included", 1, _ => confirm(tree, 5, 5, :include, all_empty))
+  confirm_steps("empty nodes, included", patience, 1, _ => covers(tree, 5, 5, :include, all_empty))
 }
 
 fn main() {

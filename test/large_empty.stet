@@ -2,6 +2,7 @@
 // answer.
 
 import spantree { Builder, EmptyNodes, FittingBuilder, NodeId, Preference, Selection, Span, Tree }
+import ./support/checks { confirm_steps }
 
 const node_count = 1_000_000
 const repeats = 100_000
@@ -10,17 +11,8 @@ const usual = Preference { boundary: :right, gap: :touching, empty: :skip }
 // This is what the owner allows for all the repeats of a question. With a scan, they take minutes.
 const patience = 1s
 
-data WrongAnswer { question: Text }
-data TooSlow { question: Text, times_asked: Int }
-
-fn timed(question: Str, is_right: fn() -> Bool) {
-  start = Clock.monotonic()
-  for times_asked in 1..=repeats {
-    if not is_right() { fail WrongAnswer { question } }
-    if Clock.monotonic() - start > patience { fail TooSlow { question, times_asked } }
-  }
-
-  Console.print("{question}: {Clock.monotonic() - start}")
+fn ask_often(question: Str, is_right: fn() -> Bool) {
+  confirm_steps(question, patience, repeats, _ => is_right())
 }
 
 // In these trees, a child's value is its path's only step.
@@ -38,10 +30,10 @@ fn try_heap_at_the_end() {
   for number in 0..node_count { _ = builder.add(builder.root(), number, 0, 10) }
 
   tree = builder.finish().tree
-  timed("covering 8..10", () => tree.largest_covered_by(Span.between(8, 10), usual).is_empty())
-  timed("the node at 10", () => is_child(tree, tree.node_at(10, usual), 0))
+  ask_often("covering 8..10", () => tree.largest_covered_by(Span.between(8, 10), usual).is_empty())
+  ask_often("the node at 10", () => is_child(tree, tree.node_at(10, usual), 0))
   for empty in EmptyNodes.all {
-    timed("growing from 10, {empty}", () => {
+    ask_often("growing from 10, {empty}", () => {
       var selection = Selection.new(Span.at(10))
       grown = selection.grow(tree, Preference { ..usual, empty })
       is_child(tree, grown, 0) and selection.span == Span.between(0, 10)
@@ -50,8 +42,8 @@ fn try_heap_at_the_end() {
 
   right = Preference { ..usual, empty: :include }
   left = Preference { ..right, boundary: :left }
-  timed("the last empty node", () => is_child(tree, tree.node_at(10, right), 999_999))
-  timed("the first empty node", () => is_child(tree, tree.node_at(10, left), 1))
+  ask_often("the last empty node", () => is_child(tree, tree.node_at(10, right), 999_999))
+  ask_often("the first empty node", () => is_child(tree, tree.node_at(10, left), 1))
 }
 
 // Every other child has no position, so fitting leaves it at 0..0.
@@ -63,16 +55,16 @@ fn try_heap_at_the_start() {
   }
 
   tree = builder.finish().tree
-  timed("covering 0..2", () => {
+  ask_often("covering 0..2", () => {
     are_children(tree, tree.largest_covered_by(Span.between(0, 2), usual), [0])
   })
 
-  timed("snapping 0..7", () => {
+  ask_often("snapping 0..7", () => {
     found = tree.snap(Span.between(0, 7), usual) else return false
     are_children(tree, found.nodes, [0, 2]) and found.span == Span.between(0, 8)
   })
 
-  timed("covering 0..7 at one level", () => {
+  ask_often("covering 0..7 at one level", () => {
     found = tree.covered_by(Span.between(0, 7), usual) else return false
     are_children(tree, found.nodes, [0])
   })
@@ -91,12 +83,12 @@ fn try_spread_through_a_gap() {
   previous = Preference { ..usual, gap: :previous }
   next = Preference { ..usual, gap: :next }
   nearest = Preference { ..usual, gap: :nearest }
-  timed("touching", () => tree.node_at(1_500_000, usual) == tree.root())
-  timed("previous", () => is_child(tree, tree.node_at(1_500_000, previous), 0))
-  timed("next", () => is_child(tree, tree.node_at(1_500_000, next), last))
-  timed("nearest, after", () => is_child(tree, tree.node_at(1_500_000, nearest), last))
-  timed("nearest, before", () => is_child(tree, tree.node_at(1_499_999, nearest), 0))
-  timed("snapping in the gap", () => {
+  ask_often("touching", () => tree.node_at(1_500_000, usual) == tree.root())
+  ask_often("previous", () => is_child(tree, tree.node_at(1_500_000, previous), 0))
+  ask_often("next", () => is_child(tree, tree.node_at(1_500_000, next), last))
+  ask_often("nearest, after", () => is_child(tree, tree.node_at(1_500_000, nearest), last))
+  ask_often("nearest, before", () => is_child(tree, tree.node_at(1_499_999, nearest), 0))
+  ask_often("snapping in the gap", () => {
     found = tree.snap(Span.between(1_500_000, 1_500_001), nearest) else return false
     are_children(tree, found.nodes, [last])
   })

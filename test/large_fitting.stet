@@ -2,6 +2,7 @@
 // grows with its depth or with the number of its siblings.
 
 import spantree { Fitted, FittingBuilder, NodeId, Span, Tree }
+import ./support/checks { confirm, timed }
 
 const node_count = 1_000_000
 
@@ -9,8 +10,6 @@ const node_count = 1_000_000
 const patience = 10s
 
 data Nested { number: Int, start: Int, end: Int, children: List<Nested> = [] }
-data WrongAnswer { shape: Text }
-data TooSlow { shape: Text, took: Duration }
 
 fn fit_by_builder(root: Nested) -> Fitted<Int> {
   var builder = FittingBuilder<Int>.new(root.number, root.start, root.end)
@@ -27,23 +26,18 @@ fn fit_by_builder(root: Nested) -> Fitted<Int> {
 // Nodes are numbered in the order of their paths, and `expected` gives each number's fitted span.
 fn try_fitting(shape: Str, root: Nested, change_count: Int, expected: fn(Int) -> Span) {
   for by_builder in [false, true] {
-    start = Clock.monotonic()
-    Fitted { tree, report } = if by_builder {
+    Fitted { tree, report } = timed(shape, patience, () => if by_builder {
       fit_by_builder(root)
     } else {
       Tree<Int>.fit(root, it => (it.start, it.end), it => it.children, it => it.number)
-    }
-
-    took = Clock.monotonic() - start
-    Console.print("{shape}: {took}")
-    if took > patience { fail TooSlow { shape, took } }
+    })
 
     numbers = report.map(change => tree.value(change.node))
-    if numbers.size != change_count or not numbers.is_sorted() { fail WrongAnswer { shape } }
+    confirm(shape, numbers.size == change_count and numbers.is_sorted())
 
     var pending: List<NodeId> = [tree.root()]
     while pending.pop() is some(node) {
-      if tree.span(node) != expected(tree.value(node)) { fail WrongAnswer { shape } }
+      confirm(shape, tree.span(node) == expected(tree.value(node)))
       pending.extend(tree.children(node))
     }
   }
