@@ -4,8 +4,9 @@
 
 import hint
 import random { Rng }
-import spantree { Builder, EmptyNodes, Gap, NodeId, Preference, Selection, Side, Span, Tree }
+import spantree { EmptyNodes, Gap, NodeId, Preference, Selection, Side, Span, Tree }
 import ./support/checks { TooSlow }
+import ./support/trees { Row, tree_of_rows }
 
 const tree_count = 60
 const ranges_per_tree = 150
@@ -23,16 +24,12 @@ type Question = node_at | snap | covered_by | largest_covered_by | next_larger |
 // A heap is a crowd at one offset, and a spread has a character between each node and the next.
 type Piece = word | space | heap | spread | open | close
 
-// A row's parent is the place of an earlier row. The first row is the root.
-data Row { parent: Int, start: Int, end: Int }
-
 fn pick<T: Copy>(edit rng: Rng, choices: [T]) -> T { choices[rng.below(choices.size)] }
 
-// Also returns the offsets to ask about, which are at and beside each piece's ends and its middle.
-fn draw(pieces: [Piece]) -> (Tree<Int>, List<Int>) {
+fn lay_out(pieces: [Piece]) -> List<Row> {
   size = pieces.sum(width)
   var rows: List<Row> = [Row { parent: 0, start: 0, end: size }]
-  var offsets: List<Int> = [-1, 0, 1], parent = 0, start = 0
+  var parent = 0, start = 0
   for piece in pieces {
     end = start + width(piece)
     match piece {
@@ -50,17 +47,22 @@ fn draw(pieces: [Piece]) -> (Tree<Int>, List<Int>) {
       }
     }
 
+    start = end
+  }
+
+  rows
+}
+
+// These are at and beside each piece's ends, and at its middle.
+fn offsets_to_ask_about(pieces: [Piece]) -> List<Int> {
+  var offsets: List<Int> = [-1, 0, 1], start = 0
+  for piece in pieces {
+    end = start + width(piece)
     offsets.extend([(start + end) / 2, end - 1, end, end + 1])
     start = end
   }
 
-  var builder = Builder<Int>.new(0, 0, size)
-  var ids: List<NodeId> = [builder.root()]
-  for row in rows[1..] {
-    ids.push(builder.add(ids[row.parent], 0, row.start, row.end))
-  }
-
-  (builder.finish(), offsets)
+  offsets
 }
 
 table width(piece: Piece) -> Int {
@@ -92,7 +94,7 @@ fn listed(found: NodeId?) -> List<NodeId> {
 
 // Goes by how long this machine takes to snap a short range among a crowd of words.
 fn time_limit() -> Duration {
-  (tree, _) = draw(List.filled(crowd_size, Piece.word))
+  tree = tree_of_rows(lay_out(List.filled(crowd_size, Piece.word)))
   preference = Preference { boundary: :right, gap: :nearest, empty: :skip }
   start = Clock.monotonic()
   for at in 0..crowd_size { _ = ask(tree, :snap, Span.between(at, at + 3), preference) }
@@ -117,7 +119,8 @@ fn main() {
   var rng = random.new(1)
   for _ in 0..tree_count {
     pieces = List.filled_by(8, _ => pick(edit rng, Piece.all))
-    (tree, offsets) = draw(pieces)
+    tree = tree_of_rows(lay_out(pieces))
+    offsets = offsets_to_ask_about(pieces)
     for _ in 0..ranges_per_tree {
       (start, end) = (pick(edit rng, offsets), pick(edit rng, offsets))
       range = pick(edit rng, [Span.at(start), Span.between(start, end)])

@@ -3,30 +3,20 @@
 
 import spantree { Builder, Preference, Selection, Span, Tree }
 import ./support/checks { confirm, confirm_steps }
+import ./support/trees { Nested, node_count, scattered, wide_tree, word }
 
-const node_count = 1_000_000
 const preference = Preference { boundary: :right, gap: :nearest, empty: :include }
 
 // A walk to the root takes well under a second, or hours if each step searches from the top.
 const patience = 20s
 
-data Nested { start: Int, end: Int, children: List<Nested> }
-
-// Words of two characters with a space after each, given in a scattered order.
+// The words are given in a scattered order.
 fn try_wide_tree() {
-  var builder = Builder<Int>.new(-1, 0, 3 * node_count)
-  for n in 0..node_count {
-    word = n * 7919 % node_count
-    _ = builder.add(builder.root(), word, 3 * word, 3 * word + 2)
-  }
-
-  tree = builder.finish()
-  for word in 0..node_count - 1 {
-    start = 3 * word
-    confirm(
-      "node_at",
-      tree.node_at(start + 2, preference) is some(node) and tree.value(node) == word,
-    )
+  tree = wide_tree(at => word(scattered(at)))
+  for number in 0..node_count - 1 {
+    start = word(number).start
+    found = tree.node_at(start + 2, preference)
+    confirm("node_at", found is some(node) and tree.value(node) == number)
     snapped = tree.snap(Span.between(start + 1, start + 4), preference)
     confirm("snap", snapped?.span == Span.between(start, start + 5))
   }
@@ -37,12 +27,12 @@ fn try_wide_tree() {
 
 // Brackets inside brackets, around one empty node.
 fn try_deep_tree() {
-  var root = Nested { start: 0, end: 0, children: [] }
+  var root = Nested { number: 0, start: 0, end: 0 }
   for level in 1..=node_count {
-    root = Nested { start: -level, end: level, children: [root] }
+    root = Nested { number: level, start: -level, end: level, children: [root] }
   }
 
-  tree = Tree<Int>.of(root, it => (it.start, it.end), it => it.children, it => it.end)
+  tree = Tree<Int>.of(root, it => (it.start, it.end), it => it.children, it => it.number)
   confirm("path", tree.node_at(0, preference) is some(node) and tree.path(node).size == node_count)
   confirm("snap", tree.snap(Span.between(0, 2), preference)?.span == Span.between(-1, 1))
 

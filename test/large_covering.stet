@@ -3,8 +3,8 @@
 
 import spantree { Builder, EmptyNodes, Preference, Span, Tree }
 import ./support/checks { confirm, confirm_steps }
+import ./support/trees { node_count, wide_tree, word }
 
-const node_count = 1_000_000
 const repeats = 100_000
 
 // Each batch of questions takes well under a second, or minutes if each one scans the tree.
@@ -15,28 +15,19 @@ fn covers(tree: Tree<Int>, start: Int, end: Int, empty: EmptyNodes, values: [Int
   tree.largest_covered_by(Span { start, end }, preference).map(node => tree.value(node)) == values
 }
 
-// Words of two characters with a space after each.
 fn try_wide_tree() {
-  var builder = Builder<Int>.new(-1, 0, 3 * node_count)
-  for word in 0..node_count {
-    _ = builder.add(builder.root(), word, 3 * word, 3 * word + 2)
-  }
-
-  tree = builder.finish()
+  tree = wide_tree(word)
   for empty in EmptyNodes.all {
     confirm("wide, two words", covers(tree, 4, 11, empty, [2, 3]))
     confirm_steps("wide, short ranges", patience, repeats, n => {
-      word = n * 7919 % (node_count - 2)
-      covers(tree, 3 * word + 1, 3 * word + 8, empty, [word + 1, word + 2])
+      cut = n * 7919 % (node_count - 2)
+      covers(tree, 3 * cut + 1, 3 * cut + 8, empty, [cut + 1, cut + 2])
     })
 
-    all_words = List.filled_by(node_count, word => word)
-    confirm_steps(
-      "wide, every word",
-      patience,
-      1,
-      _ => covers(tree, 0, 3 * node_count - 1, empty, all_words),
-    )
+    all_words = List.filled_by(node_count, number => number)
+    confirm_steps("wide, every word", patience, 1, _ => {
+      covers(tree, 0, 3 * node_count - 1, empty, all_words)
+    })
   }
 }
 

@@ -1,10 +1,10 @@
 // Asks questions beside a million empty siblings, to catch a scan of those that aren't in the
 // answer.
 
-import spantree { Builder, EmptyNodes, FittingBuilder, NodeId, Preference, Selection, Span, Tree }
+import spantree { EmptyNodes, FittingBuilder, NodeId, Preference, Selection, Span, Tree }
 import ./support/checks { confirm_steps }
+import ./support/trees { Row, node_count, wide_tree, word }
 
-const node_count = 1_000_000
 const repeats = 100_000
 const usual = Preference { boundary: :right, gap: :touching, empty: :skip }
 
@@ -24,12 +24,21 @@ fn are_children(tree: Tree<Int>, found: [NodeId], numbers: [Int]) -> Bool {
   found.map(node => tree.value(node)) == numbers
 }
 
+fn fitted_wide_tree(root_end: Int, child: fn(Int) -> Row) -> Tree<Int> {
+  var builder = FittingBuilder<Int>.new(-1, 0, root_end)
+  for at in 0..node_count {
+    row = child(at)
+    _ = builder.add(builder.root(), row.number, row.start, row.end)
+  }
+
+  builder.finish().tree
+}
+
+fn empty_at(number: Int, offset: Int) -> Row { Row { number, start: offset, end: offset } }
+
 // Fitting leaves all but the first child at 10..10.
 fn try_heap_at_the_end() {
-  var builder = FittingBuilder<Int>.new(-1, 0, 10)
-  for number in 0..node_count { _ = builder.add(builder.root(), number, 0, 10) }
-
-  tree = builder.finish().tree
+  tree = fitted_wide_tree(10, number => Row { number, start: 0, end: 10 })
   ask_often("covering 8..10", () => tree.largest_covered_by(Span.between(8, 10), usual).is_empty())
   ask_often("the node at 10", () => is_child(tree, tree.node_at(10, usual), 0))
   for empty in EmptyNodes.all {
@@ -48,13 +57,10 @@ fn try_heap_at_the_end() {
 
 // Every other child has no position, so fitting leaves it at 0..0.
 fn try_heap_at_the_start() {
-  var builder = FittingBuilder<Int>.new(-1, 0, 3 * node_count)
-  for number in 0..node_count {
-    (start, end) = if number % 2 == 0 { (3 * number, 3 * number + 2) } else { (-1, -1) }
-    _ = builder.add(builder.root(), number, start, end)
-  }
+  tree = fitted_wide_tree(3 * node_count, number => {
+    if number % 2 == 0 { word(number) } else { empty_at(number, -1) }
+  })
 
-  tree = builder.finish().tree
   ask_often("covering 0..2", () => {
     are_children(tree, tree.largest_covered_by(Span.between(0, 2), usual), [0])
   })
@@ -73,13 +79,10 @@ fn try_heap_at_the_start() {
 // Only the first and last children have text, and the others are three apart.
 fn try_spread_through_a_gap() {
   last = node_count - 1
-  var builder = Builder<Int>.new(-1, 0, 3 * node_count)
-  for number in 0..=last {
-    size = if number == 0 or number == last { 2 } else { 0 }
-    _ = builder.add(builder.root(), number, 3 * number, 3 * number + size)
-  }
+  tree = wide_tree(number => {
+    if number == 0 or number == last { word(number) } else { empty_at(number, 3 * number) }
+  })
 
-  tree = builder.finish()
   previous = Preference { ..usual, gap: :previous }
   next = Preference { ..usual, gap: :next }
   nearest = Preference { ..usual, gap: :nearest }

@@ -3,13 +3,10 @@
 
 import spantree { Fitted, FittingBuilder, NodeId, Span, Tree }
 import ./support/checks { confirm, timed }
-
-const node_count = 1_000_000
+import ./support/trees { Nested, node_count, scattered }
 
 // Each fitting takes under a second, and this is the most that the owner allows.
 const patience = 10s
-
-data Nested { number: Int, start: Int, end: Int, children: List<Nested> = [] }
 
 fn fit_by_builder(root: Nested) -> Fitted<Int> {
   var builder = FittingBuilder<Int>.new(root.number, root.start, root.end)
@@ -61,8 +58,6 @@ fn try_equal_siblings() {
     if number <= 0 { Span.between(0, 10) } else { Span.at(10) }
   })
 }
-
-fn scattered(number: Int) -> Int { number * 7919 % node_count }
 
 // The root runs backwards, and its children are out of order, each overlapping the next in the
 // text.
