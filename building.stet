@@ -49,15 +49,19 @@ pub fn Tree.of<T: Owned, Source>(
   var builder = Builder<T>.new(value_of(root), root_start, root_end)
   var pending: List<(NodeId, [Source])> = [(builder.root(), children_of(root))]
   while pending.pop() is some((parent, children)) {
-    invariant are_copied(builder.nodes, builder.values, root, span_of, children_of, value_of)
-    invariant are_waiting(pending, builder.nodes, root, children_of)
-    invariant none_forgotten(pending, builder.nodes, root, children_of, current: none)
+    invariant are_copied(
+      builder.draft.nodes, builder.draft.values, root, span_of, children_of, value_of,
+    )
+    invariant are_waiting(pending, builder.draft.nodes, root, children_of)
+    invariant none_forgotten(pending, builder.draft.nodes, root, children_of, current: none)
 
     for done, child in children {
-      invariant are_copied(builder.nodes, builder.values, root, span_of, children_of, value_of)
-      invariant are_waiting(pending, builder.nodes, root, children_of)
-      invariant none_forgotten(pending, builder.nodes, root, children_of, current: parent)
-      invariant is_being_read(parent, children, done, builder.nodes, root, children_of)
+      invariant are_copied(
+        builder.draft.nodes, builder.draft.values, root, span_of, children_of, value_of,
+      )
+      invariant are_waiting(pending, builder.draft.nodes, root, children_of)
+      invariant none_forgotten(pending, builder.draft.nodes, root, children_of, current: parent)
+      invariant is_being_read(parent, children, done, builder.draft.nodes, root, children_of)
       invariant every entry in pending { entry.0 != parent }
 
       (start, end) = span_of(child)
@@ -70,11 +74,8 @@ pub fn Tree.of<T: Owned, Source>(
 }
 
 // Collects a tree one node at a time, in any order that puts a parent before its children.
-pub type Builder<T: Owned> { nodes: List<Node>, values: List<T> }
-  claim is_linked(@nodes)
-  claim every node in @nodes { are_in_given_order(@nodes, node.children) }
-  claim has_true_paths(@nodes)
-  claim @values.size == @nodes.size
+pub type Builder<T: Owned> { draft: Draft<T> }
+  claim parents_contain_children(@draft.nodes)
 
 // Starts a tree with its root.
 pub fn Builder.new(take value: T, start: Int, end: Int) -> Builder<T> fails NestingError {
@@ -82,25 +83,27 @@ pub fn Builder.new(take value: T, start: Int, end: Int) -> Builder<T> fails Nest
   claim terminates
   claim fails == (start > end)
   claim if fails error { error == :backwards(Offender { path: [], start, end }) }
-  claim if succeeds { result.nodes is [only] and only.span == Span { start, end } }
-  claim if succeeds { identical(result.values[0], value) }
+  claim if succeeds {
+    result.draft.nodes is [only] and only.span == Span { start, end }
+  }
+
+  claim if succeeds { identical(result.draft.values[0], value) }
 
   if start > end { fail :backwards(Offender { path: [], start, end }) }
 
-  root = Node { span: Span { start, end }, parent: none, given_index: 0, path: proof_only([]) }
-  Builder { nodes: [root], values: [value] }
+  Builder { draft: Draft<T>.new(value, Span { start, end }) }
 }
 
-pub fn Builder.root(self) -> NodeId { NodeId { index: 0 } }
+pub fn Builder.root(self) -> NodeId { root_id }
 
 // Adds a child to `parent`, and returns an id that also works in the finished tree. A node that's
 // refused leaves the builder as it was.
 pub fn Builder.add(edit self, parent: NodeId, take value: T, start: Int, end: Int) -> NodeId
     fails NestingError {
-  require parent.index < @nodes.size
+  require parent.index < @draft.nodes.size
 
-  spec room = old @nodes[parent.index].span
-  spec path = old @nodes[parent.index].path + [old @nodes[parent.index].children.size]
+  spec room = old @draft.nodes[parent.index].span
+  spec path = old @draft.nodes[parent.index].path + [old @draft.nodes[parent.index].children.size]
 
   claim never panics
   claim terminates
@@ -115,74 +118,44 @@ pub fn Builder.add(edit self, parent: NodeId, take value: T, start: Int, end: In
       :outside_parent(node, above) => start <= end
         and node.path == path
         and (node.start, node.end) == (start, end)
-        and names(above, old @nodes[parent.index])
+        and names(above, old @draft.nodes[parent.index])
       :overlapping_siblings(_, _) => false
     }
   }
 
   claim if succeeds {
-    result.index == old @nodes.size
-      and @nodes.size == result.index + 1
-      and @nodes[result.index].span == Span { start, end }
-      and @nodes[result.index].parent == parent
-      and has_same_shape(@nodes[..result.index], old @nodes)
+    adds_a_child(@draft, old @draft, parent, result, value, Span { start, end })
   }
 
-  // It comes after the children that its parent already has.
-  claim if succeeds {
-    @nodes[result.index].path == path
-      and @nodes[parent.index].children == old @nodes[parent.index].children + [result]
-  }
-
-  claim if succeeds {
-    @nodes[result.index].children.size == 0 and every at, node in old @nodes {
-      at == parent.index or @nodes[at].children == node.children
-    }
-  }
-
-  claim if succeeds { identical(@values, old @values + [value]) }
-
-  if start > end or not @nodes[parent.index].span.contains(Span { start, end }) {
-    given_index = @nodes[parent.index].children.size
-    refused = Offender { path: path_to(@nodes, parent) + [given_index], start, end }
+  if start > end or not @draft.nodes[parent.index].span.contains(Span { start, end }) {
+    given_index = @draft.nodes[parent.index].children.size
+    refused = Offender { path: path_to(@draft.nodes, parent) + [given_index], start, end }
     if start > end { fail :backwards(refused) }
-    fail :outside_parent(refused, offender(@nodes, parent))
+    fail :outside_parent(refused, offender(@draft.nodes, parent))
   }
 
-  @values.push(value)
-  add_child(edit @nodes, parent, Span { start, end })
-}
-
-fn add_child(edit nodes: List<Node>, parent: NodeId, span: Span) -> NodeId {
-  require parent.index < nodes.size
-
-  given_index = nodes[parent.index].children.size
-  spec path = nodes[parent.index].path + [given_index]
-  nodes.push(Node { span, parent, given_index, path: proof_only(path) })
-  child = NodeId { index: nodes.size - 1 }
-  nodes[parent.index].children.push(child)
-  child
+  @draft.add(parent, value, Span { start, end })
 }
 
 // Puts each node's children in source order, and checks that none of them overlap.
 pub fn Builder.finish(take self) -> Tree<T> fails NestingError {
   claim never panics
   claim terminates
-  claim fails == has_overlapping_siblings(old @nodes)
-  claim if fails error { reports_overlap(old @nodes, error) }
+  claim fails == has_overlapping_siblings(old @draft.nodes)
+  claim if fails error { reports_overlap(old @draft.nodes, error) }
 
   // The two paths differ in their last step, and in no other.
   claim if fails :overlapping_siblings(first, second) {
     are_paths_of_siblings(first.path, second.path)
   }
 
-  claim if succeeds { has_same_shape(result.nodes, old @nodes) }
-  claim if succeeds { identical(result.values, old @values) }
+  claim if succeeds { has_same_shape(result.nodes, old @draft.nodes) }
+  claim if succeeds { identical(result.values, old @draft.values) }
   claim if succeeds {
-    every at, node in old @nodes { result.nodes[at].children.size == node.children.size }
+    every at, node in old @draft.nodes { result.nodes[at].children.size == node.children.size }
   }
 
-  var nodes = take @nodes, children_with_text = Map<NodeId, List<NodeId>>()
+  var nodes = take @draft.nodes, children_with_text = Map<NodeId, List<NodeId>>()
   spec given = nodes
   for at in 0..nodes.size {
     invariant is_linked(nodes) and has_true_paths(nodes) and has_same_shape(nodes, given)
@@ -203,7 +176,7 @@ pub fn Builder.finish(take self) -> Tree<T> fails NestingError {
     prove lists_children_with_text(nodes, children_with_text, at)
   }
 
-  Tree { nodes, values: take @values, children_with_text }
+  Tree { nodes, values: take @draft.values, children_with_text }
 }
 
 data Sibling { id: NodeId, span: Span }

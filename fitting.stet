@@ -34,17 +34,21 @@ pub fn Tree.fit<T: Owned, Source>(
   var builder = FittingBuilder<T>.new(value_of(root), root_start, root_end)
   var pending: List<(NodeId, [Source])> = [(builder.root(), children_of(root))]
   while pending.pop() is some((parent, children)) {
-    invariant has_given_values(builder.nodes, builder.values, root, children_of, value_of)
-    invariant are_given_offsets(builder.nodes, builder.given, root, span_of, children_of)
-    invariant are_waiting(pending, builder.nodes, root, children_of)
-    invariant none_forgotten(pending, builder.nodes, root, children_of, current: none)
+    invariant has_given_values(
+      builder.draft.nodes, builder.draft.values, root, children_of, value_of,
+    )
+    invariant are_given_offsets(builder.draft.nodes, builder.given, root, span_of, children_of)
+    invariant are_waiting(pending, builder.draft.nodes, root, children_of)
+    invariant none_forgotten(pending, builder.draft.nodes, root, children_of, current: none)
 
     for done, child in children {
-      invariant has_given_values(builder.nodes, builder.values, root, children_of, value_of)
-      invariant are_given_offsets(builder.nodes, builder.given, root, span_of, children_of)
-      invariant are_waiting(pending, builder.nodes, root, children_of)
-      invariant none_forgotten(pending, builder.nodes, root, children_of, current: parent)
-      invariant is_being_read(parent, children, done, builder.nodes, root, children_of)
+      invariant has_given_values(
+        builder.draft.nodes, builder.draft.values, root, children_of, value_of,
+      )
+      invariant are_given_offsets(builder.draft.nodes, builder.given, root, span_of, children_of)
+      invariant are_waiting(pending, builder.draft.nodes, root, children_of)
+      invariant none_forgotten(pending, builder.draft.nodes, root, children_of, current: parent)
+      invariant is_being_read(parent, children, done, builder.draft.nodes, root, children_of)
       invariant every entry in pending { entry.0 != parent }
 
       (start, end) = span_of(child)
@@ -57,12 +61,8 @@ pub fn Tree.fit<T: Owned, Source>(
 }
 
 // Collects a tree one node at a time, as a Builder does, but fits its spans and refuses none.
-pub type FittingBuilder<T: Owned> { nodes: List<Node>, values: List<T>, given: List<Offsets> }
-  claim forms_a_tree(@nodes)
-  claim every node in @nodes { are_in_given_order(@nodes, node.children) }
-  claim has_true_paths(@nodes)
-  claim @values.size == @nodes.size
-  claim are_made_forwards(@nodes, @given)
+pub type FittingBuilder<T: Owned> { draft: Draft<T>, given: List<Offsets> }
+  claim are_made_forwards(@draft.nodes, @given)
 
 // A node's ends as the caller gave them. Unlike a Span's, they may run backwards.
 data Offsets { start: Int, end: Int }
@@ -71,13 +71,13 @@ data Offsets { start: Int, end: Int }
 pub fn FittingBuilder.new(take value: T, start: Int, end: Int) -> FittingBuilder<T> {
   claim never panics
   claim terminates
-  claim result.given == [Offsets { start, end }] and identical(result.values, [value])
+  claim result.given == [Offsets { start, end }] and identical(result.draft.values, [value])
 
-  root = Node { span: forwards(start, end), parent: none, given_index: 0, path: proof_only([]) }
-  FittingBuilder { nodes: [root], values: [value], given: [Offsets { start, end }] }
+  draft = Draft<T>.new(value, forwards(start, end))
+  FittingBuilder { draft, given: [Offsets { start, end }] }
 }
 
-pub fn FittingBuilder.root(self) -> NodeId { NodeId { index: 0 } }
+pub fn FittingBuilder.root(self) -> NodeId { root_id }
 
 // Adds a child to `parent`, and returns an id that also works in the fitted tree.
 pub fn FittingBuilder.add(
@@ -87,26 +87,15 @@ pub fn FittingBuilder.add(
   start: Int,
   end: Int,
 ) -> NodeId {
-  require parent.index < @nodes.size
-
-  spec path = old @nodes[parent.index].path + [old @nodes[parent.index].children.size]
+  require parent.index < @draft.nodes.size
 
   claim never panics
   claim terminates
-  claim result.index == old @nodes.size and @nodes.size == result.index + 1
-  claim has_same_shape(@nodes[..result.index], old @nodes)
+  claim adds_a_child(@draft, old @draft, parent, result, value, forwards(start, end))
   claim @given == old @given + [Offsets { start, end }]
-  claim identical(@values, old @values + [value])
 
-  // It comes after the children that its parent already has.
-  claim @nodes[result.index].parent == parent and @nodes[result.index].path == path
-  claim @nodes[parent.index].children == old @nodes[parent.index].children + [result]
-  claim @nodes[result.index].children.size == 0
-  claim every at, node in old @nodes { at == parent.index or @nodes[at].children == node.children }
-
-  @values.push(value)
   @given.push(Offsets { start, end })
-  add_child(edit @nodes, parent, forwards(start, end))
+  @draft.add(parent, value, forwards(start, end))
 }
 
 pub fn FittingBuilder.finish(take self) -> Fitted<T> {
@@ -114,7 +103,8 @@ pub fn FittingBuilder.finish(take self) -> Fitted<T> {
 
   claim never panics
   claim terminates
-  claim has_same_links(result.tree.nodes, old @nodes) and identical(result.tree.values, old @values)
+  claim has_same_links(result.tree.nodes, old @draft.nodes)
+    and identical(result.tree.values, old @draft.values)
   claim is_unchanged_if_it_nested(result.tree.nodes, given)
   claim sound_nodes_keep_text(result.tree.nodes, given)
   claim reports_changes(
@@ -124,12 +114,12 @@ pub fn FittingBuilder.finish(take self) -> Fitted<T> {
     result.tree.nodes.map(node => node.span),
   )
 
-  spans = fitted_spans(@nodes)
-  report = changes(@nodes, @given, spans)
-  var nodes = take @nodes
+  spans = fitted_spans(@draft.nodes)
+  report = changes(@draft.nodes, @given, spans)
+  var nodes = take @draft.nodes
   for at in 0..nodes.size {
-    invariant nodes.size == old @nodes.size
-    invariant every i, node in old @nodes {
+    invariant nodes.size == old @draft.nodes.size
+    invariant every i, node in old @draft.nodes {
       identical(nodes[i], if i < at { Node { ..node, span: spans[i] } } else { node })
     }
 
@@ -138,12 +128,12 @@ pub fn FittingBuilder.finish(take self) -> Fitted<T> {
 
   // This sorts the children again, since those that were left empty at one offset go in the order
   // given, and not in the one that they were separated in.
-  builder = Builder { nodes, values: take @values }
+  builder = Builder { draft: Draft { nodes, values: take @draft.values } }
   tree = builder.finish() catch _ { panic("fitted siblings never overlap") }
   prove every at, node in tree.nodes {
     if is_sound(tree.nodes, given, at) { keeps_text(node.span, given[at]) }
   } by {
-    sound_node_keeps_text(old @nodes, tree.nodes, given, spans, at)
+    sound_node_keeps_text(old @draft.nodes, tree.nodes, given, spans, at)
   }
 
   Fitted { tree, report }

@@ -15,7 +15,7 @@ fn changes(nodes: [Node], given: [Offsets], spans: [Span]) -> List<SpanChange> {
   claim terminates
   claim reports_changes(result, nodes, given, spans)
 
-  var report = List<SpanChange>(), next: NodeId? = NodeId { index: 0 }
+  var report = List<SpanChange>(), next: NodeId? = root_id
   while next is some(node) {
     invariant reports_changes_before(report, nodes, given, spans, next)
     decreases nodes.count(it => not is_passed(nodes, it.path, next))

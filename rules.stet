@@ -204,7 +204,7 @@ spec fn missed_no_turn(nodes: [Node], node: NodeId, start: Int, end: Int) -> Boo
 
 // A search that missed no turn, and can go no further, is within every node around start..end.
 proof fn ends_deepest(nodes: [Node], node: NodeId, other: NodeId, start: Int, end: Int) {
-  require is_linked(nodes), node.index < nodes.size, is_within(nodes, node, NodeId { index: 0 })
+  require is_linked(nodes), node.index < nodes.size, is_within(nodes, node, root_id)
   require missed_no_turn(nodes, node, start, end)
   require every child in nodes[node.index].children { not is_around(nodes, child, start, end) }
   decreases other.index
@@ -232,7 +232,7 @@ proof fn root_contains(nodes: [Node], node: NodeId) {
   require is_linked(nodes), node.index < nodes.size
   decreases node.index
 
-  claim nodes[0].span.contains(nodes[node.index].span), is_within(nodes, node, NodeId { index: 0 })
+  claim nodes[0].span.contains(nodes[node.index].span), is_within(nodes, node, root_id)
 
   if nodes[node.index].parent is some(parent) { root_contains(nodes, parent) }
 }

@@ -5,8 +5,8 @@
 
 pub module
 
-part building, fitting, reporting, cursors, ranges, covering, selections, rules
-part rules/getters, rules/reading, rules/empty_nodes, rules/gaps, rules/one_answer
+part drafts, building, fitting, reporting, cursors, ranges, covering, selections, rules
+part rules/getters, rules/building, rules/reading, rules/empty_nodes, rules/gaps, rules/one_answer
 part rules/snapping, rules/covering, rules/growing, rules/fitting, rules/reporting
 
 import ./spans
@@ -17,6 +17,8 @@ pub type Span = spans.Span
 pub type NodeId { index: Size }
 
 NodeId is Equal
+
+const root_id = NodeId { index: 0 }
 
 // A tree whose spans are known to nest. Each node has a value of the caller's, such as its kind.
 pub type Tree<T: Owned> {
@@ -51,7 +53,7 @@ type Node {
 // Only an id from another tree can make this panic, as the claims of `never panics` show.
 fn look_up<Item>(items: [Item], node: NodeId) -> read Item { items[node.index] }
 
-pub fn Tree.root(self) -> NodeId { NodeId { index: 0 } }
+pub fn Tree.root(self) -> NodeId { root_id }
 
 pub fn Tree.span(self, node: NodeId) -> Span { look_up(@nodes, node).span }
 
