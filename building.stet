@@ -38,39 +38,15 @@ pub fn Tree.of<T: Owned, Source>(
 
   // The tree has the caller's nodes, all of them and no others.
   claim if succeeds {
-    are_copied(result.nodes, result.values, root, span_of, children_of, value_of)
+    given = offsets_of(result.nodes)
+    are_copied(result.nodes, result.values, given, root, span_of, children_of, value_of)
       and every node in result.nodes { has_all_children(node, root, children_of) }
   }
 
   // It's only refused for a fault that's really at the paths in the error.
   claim if fails error { is_true_fault(error, root, span_of, children_of) }
 
-  (root_start, root_end) = span_of(root)
-  var builder = Builder<T>.new(value_of(root), root_start, root_end)
-  var pending: List<(NodeId, [Source])> = [(builder.root(), children_of(root))]
-  while pending.pop() is some((parent, children)) {
-    invariant are_copied(
-      builder.draft.nodes, builder.draft.values, root, span_of, children_of, value_of,
-    )
-    invariant are_waiting(pending, builder.draft.nodes, root, children_of)
-    invariant none_forgotten(pending, builder.draft.nodes, root, children_of, current: none)
-
-    for done, child in children {
-      invariant are_copied(
-        builder.draft.nodes, builder.draft.values, root, span_of, children_of, value_of,
-      )
-      invariant are_waiting(pending, builder.draft.nodes, root, children_of)
-      invariant none_forgotten(pending, builder.draft.nodes, root, children_of, current: parent)
-      invariant is_being_read(parent, children, done, builder.draft.nodes, root, children_of)
-      invariant every entry in pending { entry.0 != parent }
-
-      (start, end) = span_of(child)
-      node = builder.add(parent, value_of(child), start, end)
-      pending.push((node, children_of(child)))
-    }
-  }
-
-  builder.finish()
+  read_nodes<Builder<T>, T, Source>(root, span_of, children_of, value_of).finish()
 }
 
 // Collects a tree one node at a time, in any order that puts a parent before its children.
@@ -102,27 +78,13 @@ pub fn Builder.add(edit self, parent: NodeId, take value: T, start: Int, end: In
     fails NestingError {
   require parent.index < @draft.nodes.size
 
-  spec room = old @draft.nodes[parent.index].span
-  spec path = old @draft.nodes[parent.index].path + [old @draft.nodes[parent.index].children.size]
+  spec above = old @draft.nodes[parent.index]
 
   claim never panics
   claim terminates
-  claim succeeds == (room.start <= start <= end <= room.end)
+  claim succeeds == (above.span.start <= start <= end <= above.span.end)
   claim if fails { identical(self, old self) }
-
-  // The error has the path that the node would have had.
-  claim if fails error {
-    match error {
-      :backwards(node) =>
-        start > end and node.path == path and (node.start, node.end) == (start, end)
-      :outside_parent(node, above) => start <= end
-        and node.path == path
-        and (node.start, node.end) == (start, end)
-        and names(above, old @draft.nodes[parent.index])
-      :overlapping_siblings(_, _) => false
-    }
-  }
-
+  claim if fails error { reports_bad_child(error, above, start, end) }
   claim if succeeds {
     adds_a_child(@draft, old @draft, parent, result, value, Span { start, end })
   }

@@ -17,47 +17,18 @@ pub fn Tree.fit<T: Owned, Source>(
 ) -> Fitted<T> {
   claim never panics
 
-  // The tree has the caller's nodes, all of them and no others.
-  claim has_given_values(result.tree.nodes, result.tree.values, root, children_of, value_of)
+  // The tree has the caller's nodes, all of them and no others. What a FittingBuilder promises
+  // holds for their offsets.
   claim every node in result.tree.nodes { has_all_children(node, root, children_of) }
-
-  // What a FittingBuilder promises holds for the offsets in the caller's own tree.
   claim any given: List<Offsets> {
     nodes = result.tree.nodes
-    are_given_offsets(nodes, given, root, span_of, children_of)
+    are_copied(nodes, result.tree.values, given, root, span_of, children_of, value_of)
       and is_unchanged_if_it_nested(nodes, given)
       and sound_nodes_keep_text(nodes, given)
       and reports_changes(result.report, nodes, given, nodes.map(node => node.span))
   }
 
-  (root_start, root_end) = span_of(root)
-  var builder = FittingBuilder<T>.new(value_of(root), root_start, root_end)
-  var pending: List<(NodeId, [Source])> = [(builder.root(), children_of(root))]
-  while pending.pop() is some((parent, children)) {
-    invariant has_given_values(
-      builder.draft.nodes, builder.draft.values, root, children_of, value_of,
-    )
-    invariant are_given_offsets(builder.draft.nodes, builder.given, root, span_of, children_of)
-    invariant are_waiting(pending, builder.draft.nodes, root, children_of)
-    invariant none_forgotten(pending, builder.draft.nodes, root, children_of, current: none)
-
-    for done, child in children {
-      invariant has_given_values(
-        builder.draft.nodes, builder.draft.values, root, children_of, value_of,
-      )
-      invariant are_given_offsets(builder.draft.nodes, builder.given, root, span_of, children_of)
-      invariant are_waiting(pending, builder.draft.nodes, root, children_of)
-      invariant none_forgotten(pending, builder.draft.nodes, root, children_of, current: parent)
-      invariant is_being_read(parent, children, done, builder.draft.nodes, root, children_of)
-      invariant every entry in pending { entry.0 != parent }
-
-      (start, end) = span_of(child)
-      node = builder.add(parent, value_of(child), start, end)
-      pending.push((node, children_of(child)))
-    }
-  }
-
-  builder.finish()
+  read_nodes<FittingBuilder<T>, T, Source>(root, span_of, children_of, value_of).finish()
 }
 
 // Collects a tree one node at a time, as a Builder does, but fits its spans and refuses none.

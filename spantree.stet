@@ -5,7 +5,7 @@
 
 pub module
 
-part drafts, building, fitting, reporting, cursors, ranges, covering, selections, rules
+part drafts, reading, building, fitting, reporting, cursors, ranges, covering, selections, rules
 part rules/getters, rules/building, rules/reading, rules/empty_nodes, rules/gaps, rules/one_answer
 part rules/snapping, rules/covering, rules/growing, rules/fitting, rules/reporting
 

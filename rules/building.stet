@@ -26,3 +26,18 @@ spec fn adds_a_child<T: Owned>(
       at == parent.index or now.nodes[at].children == node.children
     }
 }
+
+// The error says what's wrong with a new child of `parent`, and has the path that it would have
+// had.
+spec fn reports_bad_child(error: NestingError, parent: Node, start: Int, end: Int) -> Bool {
+  path = parent.path + [parent.children.size]
+  match error {
+    :backwards(node) => start > end and node.path == path and (node.start, node.end) == (start, end)
+    :outside_parent(node, above) => start <= end
+      and (start < parent.span.start or parent.span.end < end)
+      and node.path == path
+      and (node.start, node.end) == (start, end)
+      and names(above, parent)
+    :overlapping_siblings(_, _) => false
+  }
+}

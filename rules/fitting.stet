@@ -66,33 +66,6 @@ spec fn is_unchanged_if_it_nested(nodes: [Node], given: [Offsets]) -> Bool {
     }
 }
 
-// Each node has the value of the caller's node at its path.
-spec fn has_given_values<T, Source>(
-  nodes: [Node],
-  values: [T],
-  root: Source,
-  children_of: fn(Source) -> [Source],
-  value_of: fn(Source) -> T,
-) -> Bool {
-  values.size == nodes.size and every at, node in nodes {
-    follow(root, children_of, node.path) is some(source) and identical(value_of(source), values[at])
-  }
-}
-
-// These are the offsets of the caller's nodes at the same paths.
-spec fn are_given_offsets<Source>(
-  nodes: [Node],
-  given: [Offsets],
-  root: Source,
-  span_of: fn(Source) -> (Int, Int),
-  children_of: fn(Source) -> [Source],
-) -> Bool {
-  given.size == nodes.size and every at, node in nodes {
-    follow(root, children_of, node.path) is some(source)
-      and span_of(source) == (given[at].start, given[at].end)
-  }
-}
-
 // The rest is for the proofs of fitting's steps.
 
 spec fn has_parent_before(node: Node, limit: Int) -> Bool {

@@ -1,4 +1,4 @@
-// The terms of Tree.of's claims, which compare a tree with the caller's own. None of this is
+// The terms that compare a tree with the caller's own, for Tree.of and Tree.fit. None of this is
 // compiled.
 
 part of spantree
@@ -11,20 +11,25 @@ spec fn follow<Source>(root: Source, children_of: fn(Source) -> [Source], path: 
   children_of(try follow(root, children_of, path[..path.size - 1])).get(step)
 }
 
-// Each node has the offsets and the value of the caller's node at its path.
+// For each node, these are the value and the offsets of the caller's node at its path.
 spec fn are_copied<T, Source>(
   nodes: [Node],
   values: [T],
+  given: [Offsets],
   root: Source,
   span_of: fn(Source) -> (Int, Int),
   children_of: fn(Source) -> [Source],
   value_of: fn(Source) -> T,
 ) -> Bool {
-  values.size == nodes.size and every at, node in nodes {
+  values.size == nodes.size and given.size == nodes.size and every at, node in nodes {
     follow(root, children_of, node.path) is some(source)
-      and span_of(source) == (node.span.start, node.span.end)
+      and span_of(source) == (given[at].start, given[at].end)
       and identical(value_of(source), values[at])
   }
+}
+
+spec fn offsets_of(nodes: [Node]) -> [Offsets] {
+  nodes.map(node => Offsets { start: node.span.start, end: node.span.end })
 }
 
 spec fn has_all_children<Source>(
@@ -68,7 +73,7 @@ spec fn is_true_fault<Source>(
   }
 }
 
-// The rest is for the proof of the loops in Tree.of and Tree.fit.
+// The rest is for the proof of the walk.
 
 // These are the caller's children of the node, and `done` of them have been added to it.
 spec fn is_being_read<Source>(
