@@ -5,9 +5,16 @@
 
 pub module
 
-part drafts, reading, building, fitting, reporting, cursors, ranges, covering, selections, rules
-part rules/getters, rules/building, rules/reading, rules/empty_nodes, rules/gaps, rules/one_answer
-part rules/snapping, rules/covering, rules/growing, rules/fitting, rules/reporting
+part drafts, building, fitting, reporting, reading, cursors, ranges, covering, selections
+
+// Each file in rules/ has the terms and lemmas of one rule. A rule may cite another, as snapping
+// does for the node at a cursor.
+part rules/getters, rules/building, rules/fitting, rules/reporting, rules/reading
+part rules/empty_nodes, rules/gaps, rules/one_answer, rules/snapping, rules/covering, rules/growing
+
+// Terms and lemmas that belong to no one rule go in rules/shared/.
+part rules/shared/trees, rules/shared/positions, rules/shared/ancestors, rules/shared/order
+part rules/shared/searches
 
 import ./spans
 

@@ -23,33 +23,7 @@ spec fn is_preferred_leaf(nodes: [Node], node: NodeId, offset: Int, side: Side) 
   }
 }
 
-// Where the ways from the root to a and to b part, the way to a goes further to that side.
-spec fn is_further(nodes: [Node], a: NodeId, b: NodeId, side: Side) -> Bool {
-  any above_a: NodeId, above_b: NodeId {
-    is_within(nodes, a, above_a)
-      and is_within(nodes, b, above_b)
-      and is_further_sibling(nodes, above_a, above_b, side)
-  }
-}
-
-spec fn is_further_sibling(nodes: [Node], a: NodeId, b: NodeId, side: Side) -> Bool {
-  a.index < nodes.size
-    and b.index < nodes.size
-    and nodes[a.index].parent == nodes[b.index].parent
-    and match side {
-      :left => comes_before(nodes[a.index], nodes[b.index])
-      :right => comes_before(nodes[b.index], nodes[a.index])
-    }
-}
-
 // The rest is for the proof of Tree.empty_leaf_at.
-
-// The stack has the node that's furthest to the preferred side on top.
-spec fn is_stacked(nodes: [Node], pending: [NodeId], side: Side) -> Bool {
-  every j, node in pending {
-    node.index < nodes.size and every i in 0..j { is_further(nodes, node, pending[i], side) }
-  }
-}
 
 // The node holds the leaf, or else is sure to hold one that's preferred to it.
 spec fn holds_or_beats(nodes: [Node], node: NodeId, leaf: NodeId, offset: Int, side: Side) -> Bool {
@@ -80,64 +54,6 @@ spec fn loses_no_child(
       }
     }
   }
-}
-
-proof fn within_chains(nodes: [Node], a: NodeId, b: NodeId, c: NodeId) {
-  decreases a.index
-
-  claim if is_within(nodes, a, b) and is_within(nodes, b, c) { is_within(nodes, a, c) }
-
-  if a.index < nodes.size and nodes[a.index].parent is some(parent) and parent.index < a.index {
-    within_chains(nodes, parent, b, c)
-  }
-}
-
-proof fn further_is_inherited(
-  nodes: [Node],
-  a: NodeId,
-  b: NodeId,
-  in_a: NodeId,
-  in_b: NodeId,
-  side: Side,
-) {
-  require is_further(nodes, a, b, side), is_within(nodes, in_a, a), is_within(nodes, in_b, b)
-
-  claim is_further(nodes, in_a, in_b, side)
-}
-
-proof fn further_chains(nodes: [Node], a: NodeId, b: NodeId, c: NodeId, side: Side) {
-  require is_linked(nodes), is_further(nodes, a, b, side), is_further(nodes, b, c, side)
-
-  claim is_further(nodes, a, c, side)
-
-  prove every a1: NodeId, b1: NodeId, b2: NodeId, c2: NodeId {
-    if is_within(nodes, a, a1)
-        and is_within(nodes, b, b1)
-        and is_further_sibling(nodes, a1, b1, side)
-        and is_within(nodes, b, b2)
-        and is_within(nodes, c, c2)
-        and is_further_sibling(nodes, b2, c2, side) {
-      is_further(nodes, a, c, side)
-    }
-  } by {
-    ancestors_are_in_line(nodes, b, b1, b2)
-    within_chains(nodes, a, a1, b2)  // The way to c may leave the way to b first,
-    within_chains(nodes, c, c2, b1)  // or the way to a may, or else both leave it at one node.
-    prove if b1 == b2 { is_further_sibling(nodes, a1, c2, side) }
-  }
-}
-
-proof fn is_within_a_child(nodes: [Node], node: NodeId, ancestor: NodeId) {
-  require is_linked(nodes), node.index < nodes.size, ancestor.index < nodes.size
-  decreases node.index
-
-  claim if node != ancestor and is_within(nodes, node, ancestor) {
-    any child in nodes[ancestor.index].children {
-      is_within(nodes, node, child) and nodes[child.index].span.contains(nodes[node.index].span)
-    }
-  }
-
-  if nodes[node.index].parent is some(parent) { is_within_a_child(nodes, parent, ancestor) }
 }
 
 proof fn empty_node_has_a_leaf(nodes: [Node], node: NodeId, offset: Int) {
@@ -215,34 +131,4 @@ proof fn children_replace_top(
       pushed.size > 0 and holds_or_beats(nodes, pushed[0], leaf, offset, side)
     }
   }
-}
-
-// A node is only stacked once its parent has been seen, and never again, so the search ends.
-spec fn visits_once(nodes: [Node], pending: [NodeId], is_seen: [Bool]) -> Bool {
-  is_seen.size == nodes.size
-    and has_no_repeats(pending)
-    and (every node in pending { node.index < nodes.size and not is_seen[node.index] })
-    and every node: NodeId {
-      if node.index < nodes.size
-          and (is_seen[node.index] or pending.has(node))
-          and nodes[node.index].parent is some(parent) {
-        is_seen.get(parent.index) == true
-      }
-    }
-}
-
-proof fn children_are_new(
-  nodes: [Node],
-  rest: [NodeId],
-  top: NodeId,
-  pushed: [NodeId],
-  is_seen: [Bool],
-) {
-  require is_linked(nodes), visits_once(nodes, rest + [top], is_seen), has_no_repeats(pushed)
-  require every child in pushed {
-    child.index < nodes.size and nodes[child.index].parent == top
-  }
-
-  claim top.index < is_seen.size
-    and visits_once(nodes, rest + pushed, is_seen.with_item_at(top.index, true))
 }

@@ -10,8 +10,6 @@ spec fn distance(span: Span, range: Span) -> Int {
   max(range.start - span.end, span.start - range.end)
 }
 
-spec fn counts(span: Span, empty: EmptyNodes) -> Bool { span.start < span.end or empty is :include }
-
 // Each child that counts is on one side of the range.
 spec fn is_in_gap(nodes: [Node], parent: NodeId, range: Span, empty: EmptyNodes) -> Bool {
   parent.index < nodes.size and every child in nodes[parent.index].children {

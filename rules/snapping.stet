@@ -2,13 +2,14 @@
 
 part of spantree
 
-// Of the ranges that only meet the root at an end, just a cursor is in the tree.
-spec fn is_outside(range: Span, root: Span) -> Bool {
-  if range.start == range.end {
-    range.start < root.start or range.start > root.end
-  } else {
-    range.end <= root.start or range.start >= root.end
-  }
+// The nodes have one parent and are in order, and the span begins and ends exactly where they do.
+spec fn are_whole_siblings(nodes: [Node], run: Siblings) -> Bool {
+  first = run.nodes.first() else return false
+  last = run.nodes[run.nodes.size - 1]
+  are_in_order(nodes, run.nodes)
+    and run.span.start == nodes[first.index].span.start
+    and run.span.end == nodes[last.index].span.end
+    and every node in run.nodes { nodes[node.index].parent == nodes[first.index].parent }
 }
 
 spec fn is_deepest_around(nodes: [Node], node: NodeId, range: Span) -> Bool {
@@ -58,12 +59,6 @@ spec fn reaches(nodes: [Node], node: NodeId, range: Span, empty: EmptyNodes) -> 
     or (empty is :include and range.start <= span.start and span.end <= range.end)
 }
 
-spec fn is_inside(nodes: [Node], node: NodeId, range: Span) -> Bool {
-  node.index < nodes.size
-    and range.start <= nodes[node.index].span.start
-    and nodes[node.index].span.end <= range.end
-}
-
 // The node has text, and is inside the range, which is inside its parent.
 spec fn is_enclosed_child(nodes: [Node], node: NodeId, range: Span) -> Bool {
   node.index < nodes.size
@@ -93,33 +88,5 @@ proof fn enclosed_child_is_snapped(
     }
   } by {
     if nodes[node.index].parent is some(parent) { is_within_a_child(nodes, around, parent) }
-  }
-}
-
-proof fn ancestor_contains(nodes: [Node], node: NodeId, ancestor: NodeId) {
-  require is_linked(nodes), node.index < nodes.size, is_within(nodes, node, ancestor)
-  decreases node.index
-
-  claim ancestor.index < nodes.size and nodes[ancestor.index].span.contains(nodes[node.index].span)
-
-  if node != ancestor and nodes[node.index].parent is some(parent) {
-    ancestor_contains(nodes, parent, ancestor)
-  }
-}
-
-// Of two nodes that share text, one is within the other.
-proof fn sharing_nodes_nest(nodes: [Node], a: NodeId, b: NodeId) {
-  require is_linked(nodes), every node in nodes { are_in_order(nodes, node.children) }
-  require a.index < nodes.size,
-    b.index < nodes.size,
-    share_text(nodes[a.index].span, nodes[b.index].span)
-  decreases a.index
-
-  claim is_within(nodes, a, b) or is_within(nodes, b, a)
-
-  root_contains(nodes, b)
-  if nodes[a.index].parent is some(parent) {
-    sharing_nodes_nest(nodes, parent, b)
-    is_within_a_child(nodes, b, parent)
   }
 }
