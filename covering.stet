@@ -38,15 +38,8 @@ pub fn Tree.largest_covered_by(self, range: Span, preference: Preference) -> Lis
     is_within_a_largest(@nodes, node, range, preference.empty)
   }
 
-  prove every node: NodeId {
-    if @has(node) {
-      whole.contains(@span(node)) and is_within(@nodes, node, @root())
-    }
-  } by {
-    if @has(node) { root_contains(@nodes, node) }
-  }
-
-  if not range.is_empty() and not range.overlaps(@span(@root())) { return [] }
+  proof root_contains_all(@nodes)
+  if @excludes(range) { return [] }
   if range.contains(@span(@root())) { return [@root()] }
 
   var found = List<NodeId>(), pending: List<NodeId> = [@root()]

@@ -215,12 +215,7 @@ fn Tree.empty_leaf_at(self, offset: Int, side: Side) -> NodeId? {
   claim (result is not none) == has_empty_node_at(@nodes, offset)
   claim if result is some(leaf) { is_preferred_leaf(@nodes, leaf, offset, side) }
 
-  prove every node: NodeId {
-    if @has(node) { is_within(@nodes, node, @root()) }
-  } by {
-    root_contains(@nodes, node)
-  }
-
+  proof root_contains_all(@nodes)
   var pending: List<NodeId> = [@root()]
   spec var is_seen = @nodes.map(_ => false)
   while pending.pop() is some(node) {

@@ -217,12 +217,6 @@ fn widen(edit siblings: [Sibling], reaches: [Span?], room: Span) {
   }
 }
 
-// Returns the smallest span around both.
-fn around(span: Span, other: Span?) -> Span {
-  more = other else return span
-  Span { start: min(span.start, more.start), end: max(span.end, more.end) }
-}
-
 fn brought_inside(span: Span, room: Span) -> Span {
   Span { start: span.start.clamp(room.start, room.end), end: span.end.clamp(room.start, room.end) }
 }

@@ -61,11 +61,7 @@ pub fn Tree.snap(self, range: Span, preference: Preference) -> Siblings? {
     }
   }
 
-  prove every other: NodeId {
-    if @has(other) { whole.contains(@span(other)) }
-  } by {
-    if @has(other) { root_contains(@nodes, other) }
-  }
+  proof root_contains_all(@nodes)
 
   // Siblings share no text, so where the range is within one node, it reaches none of the others.
   prove every a: NodeId, b: NodeId {
@@ -74,8 +70,7 @@ pub fn Tree.snap(self, range: Span, preference: Preference) -> Siblings? {
     }
   }
 
-  // Cutting such a range down to the root could leave a cursor that the user never placed.
-  if not range.is_empty() and not range.overlaps(@span(@root())) { return none }
+  if @excludes(range) { return none }
 
   inside = try range.intersection(@span(@root()))
   if inside.is_empty() { return @siblings([try @node_at(inside.start, preference)]) }
@@ -139,6 +134,15 @@ pub fn Tree.covered_by(self, range: Span, preference: Preference) -> Siblings? {
 
   snapped = try @snap(range, preference)
   @siblings(@wholly_inside(snapped.nodes, range))
+}
+
+// Whether a range is outside the tree. One that only meets the root at an end is, unless it's a
+// cursor, since cutting it down to the root would leave a cursor that the user never placed.
+fn Tree.excludes(self, range: Span) -> Bool {
+  claim result == is_outside(range, @span(@root()))
+
+  whole = @span(@root())
+  if range.is_empty() { not range.touches(whole) } else { not range.overlaps(whole) }
 }
 
 fn Tree.wholly_inside(self, siblings: [NodeId], range: Span) -> List<NodeId> {

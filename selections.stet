@@ -119,11 +119,7 @@ pub fn Selection.grow<T: Owned>(edit self, tree: Tree<T>, preference: Preference
   claim if was_inside { whole.contains(@span) }
 
   // No node contains a selection that the root doesn't, so going straight to the root skips none.
-  prove every other: NodeId {
-    if tree.has(other) { whole.contains(tree.span(other)) }
-  } by {
-    if tree.has(other) { root_contains(tree.nodes, other) }
-  }
+  proof root_contains_all(tree.nodes)
 
   // Searching from the root at each step would make a walk cost the square of the tree's depth.
   node = try if @node_in(tree) is some(selected) {
@@ -138,8 +134,7 @@ pub fn Selection.grow<T: Owned>(edit self, tree: Tree<T>, preference: Preference
 
   @earlier.push(@span)
   @grown_to.push(node)
-  added = tree.span(node)
-  @span = Span { start: min(@span.start, added.start), end: max(@span.end, added.end) }
+  @span = around(@span, tree.span(node))
   node
 }
 

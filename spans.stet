@@ -71,6 +71,13 @@ pub fn Span.intersection(self, other: Span) -> Span? {
   Span { start: max(@start, other.start), end: min(@end, other.end) }
 }
 
+// Returns the smallest span around both. It isn't a method, since that would add it to the
+// package's interface.
+pub fn around(span: Span, other: Span?) -> Span {
+  more = other else return span
+  Span { start: min(span.start, more.start), end: max(span.end, more.end) }
+}
+
 // The package's other claims call the methods above, so a slip in one would change those claims
 // along with the code. These terms say what each method means without using any of them.
 

@@ -16,7 +16,7 @@ part rules/empty_nodes, rules/gaps, rules/one_answer, rules/snapping, rules/cove
 part rules/shared/trees, rules/shared/positions, rules/shared/ancestors, rules/shared/order
 part rules/shared/searches
 
-import ./spans
+import ./spans { around }
 
 pub type Span = spans.Span
 

@@ -94,6 +94,18 @@ proof fn root_contains(nodes: [Node], node: NodeId) {
   if nodes[node.index].parent is some(parent) { root_contains(nodes, parent) }
 }
 
+proof fn root_contains_all(nodes: [Node]) {
+  require is_linked(nodes)
+
+  claim every node: NodeId {
+    if node.index < nodes.size {
+      nodes[0].span.contains(nodes[node.index].span) and is_within(nodes, node, root_id)
+    }
+  } by {
+    root_contains(nodes, node)
+  }
+}
+
 // Of two nodes that share text, one is within the other.
 proof fn sharing_nodes_nest(nodes: [Node], a: NodeId, b: NodeId) {
   require is_linked(nodes), every node in nodes { are_in_order(nodes, node.children) }
