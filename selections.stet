@@ -58,21 +58,17 @@ fn Tree.climb(self, lowest: NodeId, range: Span) -> NodeId? {
 
 // A range that remembers what it grew from. Start a new one when the user moves the cursor or
 // edits the text.
-pub type Selection {
-  pub readonly span: Span,
-  earlier: List<Span>,
+pub type Selection { pub readonly span: Span, growths: List<Growth> }
 
-  // The node that the growth from each of those ranges returned.
-  grown_to: List<NodeId> = [],
-}
-  claim @grown_to.size == @earlier.size
+// A growth that hasn't been undone: the range that it started from, and the node that it returned.
+data Growth { earlier: Span, node: NodeId }
 
 Selection is Equal
 
 pub fn Selection.new(span: Span) -> Selection {
-  claim result.span == span and result.earlier.is_empty()
+  claim result.span == span and result.history().is_empty()
 
-  Selection { span, earlier: [] }
+  Selection { span, growths: [] }
 }
 
 // Grows to the next larger node and returns it. A selection that's partly or wholly outside the
@@ -86,7 +82,7 @@ pub fn Selection.grow<T: Owned>(edit self, tree: Tree<T>, preference: Preference
   claim terminates
   claim (result is none) == (old @span).contains(whole)
   claim if result is not none {
-    is_larger(@span, old @span) and @earlier == old @earlier + [old @span]
+    is_larger(@span, old @span) and @history() == old @history() + [old @span]
   } else {
     self == old self
   }
@@ -132,8 +128,7 @@ pub fn Selection.grow<T: Owned>(edit self, tree: Tree<T>, preference: Preference
     tree.root()
   }
 
-  @earlier.push(@span)
-  @grown_to.push(node)
+  @growths.push(Growth { earlier: @span, node })
   @span = around(@span, tree.span(node))
   node
 }
@@ -156,7 +151,7 @@ fn Selection.node_in<T: Owned>(self, tree: Tree<T>) -> NodeId? {
     }
   }
 
-  node = try @grown_to.last()
+  node = try @growths.last()?.node
   if not @span.is_empty() and tree.nodes.get(node.index)?.span == @span { node } else { none }
 }
 
@@ -164,13 +159,12 @@ fn Selection.node_in<T: Owned>(self, tree: Tree<T>) -> NodeId? {
 pub fn Selection.shrink(edit self) -> Bool {
   claim never panics
   claim terminates
-  claim result == not (old @earlier).is_empty()
-  claim if result { @earlier + [@span] == old @earlier } else { self == old self }
+  claim result == not (old @history()).is_empty()
+  claim if result { @history() + [@span] == old @history() } else { self == old self }
 
-  @span = @earlier.pop() else return false
-  _ = @grown_to.pop()
+  @span = @growths.pop()?.earlier else return false
   true
 }
 
 // For claims: the ranges that shrinking will go back through, oldest first.
-pub spec fn Selection.history(self) -> [Span] { @earlier }
+pub spec fn Selection.history(self) -> [Span] { @growths.map(growth => growth.earlier) }
