@@ -134,16 +134,17 @@ pub fn Builder.finish(take self) -> Tree<T> fails NestingError {
       children_with_text[NodeId { index: at }] = those_with_text(children)
     }
 
-    proof text_is_kept(nodes, children)
+    proof drops_just_the_empty(nodes, children)
     prove lists_children_with_text(nodes, children_with_text, at)
   }
 
   Tree { nodes, values: take @draft.values, children_with_text }
 }
 
-data Sibling { id: NodeId, span: Span }
+// A node with its span beside it, so that it can be sorted or moved without touching the tree.
+data PlacedNode { id: NodeId, span: Span }
 
-fn in_source_order(nodes: [Node], siblings: [NodeId]) -> List<Sibling> fails NestingError {
+fn in_source_order(nodes: [Node], siblings: [NodeId]) -> List<PlacedNode> fails NestingError {
   proved require is_linked(nodes), has_true_paths(nodes)
   proved require has_no_repeats(siblings), are_in_given_order(nodes, siblings)
   proved require every a in siblings {
@@ -163,7 +164,7 @@ fn in_source_order(nodes: [Node], siblings: [NodeId]) -> List<Sibling> fails Nes
 
   // The key only reads its own entry. If it indexed `nodes`, the proof that nothing panics would
   // rest on an unproved claim about std's sort, and users would be shown that caveat.
-  var sorted = siblings.map(id => Sibling { id, span: look_up(nodes, id).span })
+  var sorted = siblings.map(id => PlacedNode { id, span: look_up(nodes, id).span })
 
   // The end is in the key so that an empty node comes before a sibling that starts at its offset.
   spec unsorted = sorted
@@ -181,7 +182,7 @@ fn in_source_order(nodes: [Node], siblings: [NodeId]) -> List<Sibling> fails Nes
   sorted
 }
 
-fn those_with_text(siblings: [Sibling]) -> List<NodeId> {
+fn those_with_text(siblings: [PlacedNode]) -> List<NodeId> {
   siblings.filter_map(it => if it.span.is_empty() { none } else { it.id })
 }
 

@@ -168,21 +168,21 @@ fn reaches_of(nodes: [Node]) -> List<Span?> {
 
 // Brings siblings inside their parent's span, and returns them in order. Where two share some text,
 // the earlier keeps it.
-fn separated(nodes: [Node], siblings: [NodeId], room: Span) -> List<Sibling> {
+fn separated(nodes: [Node], siblings: [NodeId], room: Span) -> List<PlacedNode> {
   proved require has_no_repeats(siblings), every id in siblings { id.index < nodes.size }
 
   claim lists_each_once(result, siblings)
-  claim are_inside(result, room) and are_in_a_row(result)
+  claim stay_in_room(result, room) and are_in_a_row(result)
   claim every sibling in result {
     if has_room(nodes, sibling.id, siblings, room) { sibling.span == nodes[sibling.id.index].span }
   }
 
   var sorted =
-    siblings.map(id => Sibling { id, span: brought_inside(look_up(nodes, id).span, room) })
+    siblings.map(id => PlacedNode { id, span: brought_inside(look_up(nodes, id).span, room) })
   sorted.sort_by(it => (it.span.start, it.span.end))
   spec inside = sorted
   for at in 1..sorted.size {
-    invariant has_same_ids(sorted, inside) and are_inside(sorted, room)
+    invariant has_same_ids(sorted, inside) and stay_in_room(sorted, room)
     invariant every i in at..sorted.size { sorted[i] == inside[i] }
     invariant every i, sibling in inside {
       if has_room(nodes, sibling.id, siblings, room) {
@@ -198,12 +198,12 @@ fn separated(nodes: [Node], siblings: [NodeId], room: Span) -> List<Sibling> {
 }
 
 // Widens each sibling in turn towards its reach, as far as its neighbors and its parent allow.
-fn widen(edit siblings: [Sibling], reaches: [Span?], room: Span) {
-  proved require are_inside(siblings, room), are_in_a_row(siblings)
+fn widen(edit siblings: [PlacedNode], reaches: [Span?], room: Span) {
+  proved require stay_in_room(siblings, room), are_in_a_row(siblings)
   proved require every sibling in siblings { sibling.id.index < reaches.size }
 
   claim has_same_ids(siblings, old siblings)
-  claim are_inside(siblings, room) and are_in_a_row(siblings)
+  claim stay_in_room(siblings, room) and are_in_a_row(siblings)
   claim every at, was in old siblings {
     siblings[at].span.contains(was.span)
       and around(was.span, reaches[was.id.index]).contains(siblings[at].span)

@@ -1,4 +1,7 @@
 // Laws about several calls. This file is only here for its proofs, and users can't import it.
+//
+// A generic function that nothing in the package calls is only proved for a sample type, with a
+// caveat that users see. So each one needs a caller here.
 
 import ./spantree { Builder, Fitted, FittingBuilder, NodeId, Preference, Selection, Span, Tree }
 
@@ -40,9 +43,6 @@ pub fn fitting_keeps_what_was_added(
 }
 
 // What a range covers is inside both the range and what it snaps to.
-//
-// A generic function that nothing in the package calls is only proved for a sample type, with a
-// caveat that users see. So each one needs a caller here.
 pub fn covering_narrows(tree: Tree<Int>, range: Span, preference: Preference) -> Bool {
   claim result
 

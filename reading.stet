@@ -70,6 +70,7 @@ fn read_nodes<B: Collector<T>, T: Owned, Source>(
       spec so_far = builder.collected().nodes
       spec kept = builder.collected().values
 
+      // This loop changes the builder too, so its proof has to repeat the outer one's invariants.
       invariant are_copied(so_far, kept, builder.offsets(), root, span_of, children_of, value_of)
       invariant are_waiting(pending, so_far, root, children_of)
       invariant none_forgotten(pending, so_far, root, children_of, current: parent)

@@ -70,7 +70,7 @@ spec fn are_paths_of_siblings(a: [Int], b: [Int]) -> Bool {
   last >= 0 and b.size == a.size and a[..last] == b[..last] and a[last] != b[last]
 }
 
-proof fn text_is_kept(nodes: [Node], siblings: [Sibling]) {
+proof fn drops_just_the_empty(nodes: [Node], siblings: [PlacedNode]) {
   // The package is proved without this limit, but a program that imports it needs it.
   require siblings.size <= Size.max_items()
   require are_in_order(nodes, siblings.map(it => it.id))

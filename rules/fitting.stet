@@ -90,17 +90,17 @@ spec fn nest_below(nodes: [Node], spans: [Span], done: Int) -> Bool {
     }
 }
 
-spec fn are_in_a_row(siblings: [Sibling]) -> Bool {
+spec fn are_in_a_row(siblings: [PlacedNode]) -> Bool {
   every j in 0..siblings.size {
     every i in 0..j { siblings[i].span.end <= siblings[j].span.start }
   }
 }
 
-spec fn are_inside(siblings: [Sibling], room: Span) -> Bool {
+spec fn stay_in_room(siblings: [PlacedNode], room: Span) -> Bool {
   every sibling in siblings { room.contains(sibling.span) }
 }
 
-spec fn lists_each_once(siblings: [Sibling], ids: [NodeId]) -> Bool {
+spec fn lists_each_once(siblings: [PlacedNode], ids: [NodeId]) -> Bool {
   (every sibling in siblings { ids.has(sibling.id) })
     and (every id in ids {
       any sibling in siblings { sibling.id == id }
@@ -110,7 +110,7 @@ spec fn lists_each_once(siblings: [Sibling], ids: [NodeId]) -> Bool {
     }
 }
 
-spec fn has_same_ids(a: [Sibling], b: [Sibling]) -> Bool {
+spec fn has_same_ids(a: [PlacedNode], b: [PlacedNode]) -> Bool {
   a.size == b.size and every at in 0..a.size { a[at].id == b[at].id }
 }
 

@@ -41,9 +41,9 @@ fn try_deep_tree() {
 
   tree = builder.finish()
   for empty in EmptyNodes.all {
-    confirm_steps("deep", patience, 1, _ => covers(tree, 999_998, 1_000_001, empty, [
-      node_count - 1,
-    ]))
+    confirm_steps("deep", patience, 1, _ => {
+      covers(tree, 999_998, 1_000_001, empty, [node_count - 1])
+    })
   }
 }
 
