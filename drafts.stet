@@ -19,9 +19,9 @@ fn Draft.add(edit self, parent: NodeId, take value: T, span: Span) -> NodeId {
 
   claim adds_a_child(self, old self, parent, result, value, span)
 
+  @values.push(value)
   given_index = @nodes[parent.index].children.size
   spec path = @nodes[parent.index].path + [given_index]
-  @values.push(value)
   @nodes.push(Node { span, parent, given_index, path: proof_only(path) })
   child = NodeId { index: @nodes.size - 1 }
   @nodes[parent.index].children.push(child)
