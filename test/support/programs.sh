@@ -13,6 +13,9 @@ origin=0
 # Whether the function that brings the tree has claims too.
 claims_bringing=false
 
+# The last function that's given to Tree.of or Tree.fit.
+value_of='it => it.kind'
+
 # Sets `type`, a `value` of it, and any `declaration` that it needs.
 choose_values() {
   declaration=
@@ -76,7 +79,7 @@ bringing() {
     Tree.*) echo "
   child = Syntax { kind: $value, start: $origin, end: $child_end }
   parsed = Syntax { kind: $value, start: $origin, end: $root_end, children: [child] }
-  Tree<$type>${1#Tree}(parsed, it => (it.start, it.end), it => it.children, it => it.kind)$field" ;;
+  Tree<$type>${1#Tree}(parsed, it => (it.start, it.end), it => it.children, $value_of)$field" ;;
     *Builder) echo "
   var builder = $1<$type>.new($value, $origin, $root_end)
   _ = builder.add(builder.root(), $value, $origin, $child_end)
