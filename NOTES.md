@@ -32,12 +32,9 @@
 ## Other rules
 - An empty node strictly inside a sibling overlaps it. One at a sibling's edge doesn't, and nor do
   two at one offset.
-- Only one fault of a tree is reported. Of two overlapping siblings, the earlier in the text is first.
-- A range that's exactly a node's span, or part of a leaf, snaps to that node. One that's all in a
-  gap snaps to the child that the gap preference names, or else to the parent.
-- Snapping ignores the part of a range that's outside the root. So a range across an empty root
-  snaps as the cursor there does.
+- Only one fault of a tree is reported. A node that runs backwards or reaches outside its parent is
+  reported ahead of any overlap.
+- A range across an empty root snaps as the cursor there does.
 - Nodes that share a span are one step of growth, which returns the deepest of them. But a cursor
   that points past the root's edge grows to the root itself, unless the gap preference names a
   child.
-- Growth always skips empty nodes, so a missing token can't draw it past the word at the cursor.
